@@ -1,0 +1,27 @@
+# Notes
+
+## Open questions
+SPEC.md is a short brief, so these were decided without the owner.
+
+1. **What is the score?** The brief mentions one but gives no formula. It's the percentage of a
+   farm's boundary that borders protected land. A tie goes to the farm that makes the larger block.
+2. **Who says what's protected, and who has applied?** A county's map doesn't, so the board lists
+   both in a CSV file, the roll. One application may cover several parcels.
+3. **How close is touching?** Rounding moves a corner off a slanted line that it lay on, so an exact
+   test would lose real borders. A corner within 2 mm of a line is on it, and a contact under 1 cm
+   long is a corner. So a wedge of land between two parcels is a border where both ends of a stretch
+   of it are under 2 mm wide.
+4. **Does land connect across a road, or between the separate pieces of one parcel?** No. Only a
+   shared border connects, so a farm in two pieces may create two blocks.
+5. **What if two parcels overlap?** Within one farm, the application is sent back. Otherwise it's
+   still scored, and its sheet has a warning.
+
+## Rules that must always hold
+1. Parcels that touch only at a corner are never neighbors.
+2. A shared border counts in full, even where the two parcels' corners don't coincide.
+3. A shared border has the same length from either side.
+4. A hole is never counted as part of a farm's area.
+5. An outline that crosses itself is sent back, and gets no score.
+6. A farm's block is exactly the protected land that's connected to it by shared borders. No other
+   applicant counts toward it.
+7. No part of a farm's boundary counts twice toward its frontage.
