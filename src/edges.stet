@@ -1,0 +1,55 @@
+// Exact tests on the straight edges of an outline.
+import ./grid { Bounds, Micrometers, Point }
+
+pub data Edge { from: Point, to: Point }
+
+pub fn Edge.bounds(self) -> Bounds { Bounds.between(@from, @to) }
+pub fn Edge.length(self) -> Micrometers { @from.distance_to(@to) }
+
+// Twice the area of the triangle that the edge makes with the point. It's positive if the point is
+// to the edge's left, and zero if it's in line with the edge.
+pub fn Edge.turn(self, point: Point) -> i128 {
+  i128(@to.x - @from.x) * (point.y - @from.y) - i128(@to.y - @from.y) * (point.x - @from.x)
+}
+
+pub fn Edge.has(self, point: Point) -> Bool { @bounds().has(point) and @turn(point) == 0 }
+
+fn Edge.separates_ends_of(self, other: Edge) -> Bool {
+  (first, second) = (@turn(other.from), @turn(other.to))
+  first < 0 < second or second < 0 < first
+}
+
+// Whether each edge passes from one side of the other to its far side.
+pub fn Edge.crosses(self, other: Edge) -> Bool {
+  @bounds().meets(other.bounds()) and @separates_ends_of(other) and other.separates_ends_of(self)
+}
+
+// Whether the edges have any point in common.
+pub fn Edge.meets(self, other: Edge) -> Bool {
+  claim if result { @bounds().meets(other.bounds()) }
+
+  @crosses(other) or @has(other.from) or @has(other.to) or other.has(@from) or other.has(@to)
+}
+
+// The ends of either edge that lie on the other. Edges that touch have one, and edges that run
+// along each other have two.
+pub fn Edge.contacts(self, other: Edge) -> List<Point> {
+  var points = List<Point>()
+  for point in [@from, @to, other.from, other.to] {
+    if @has(point) and other.has(point) { points.push_unique(point) }
+  }
+
+  points
+}
+
+// Where two edges meet, to within a millimeter, for telling someone where to look.
+pub fn Edge.meeting_point(self, other: Edge) -> Point {
+  if not @crosses(other) { return @contacts(other).first() else panic("the edges meet") }
+
+  before = other.turn(@from)
+  whole = before - other.turn(@to)
+  Point {
+    x: Int(@from.x + before * (@to.x - @from.x) / whole),
+    y: Int(@from.y + before * (@to.y - @from.y) / whole),
+  }
+}
