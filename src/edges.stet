@@ -42,6 +42,8 @@ pub fn Edge.contacts(self, other: Edge) -> List<Point> {
   points
 }
 
+pub fn Edge.runs_along(self, other: Edge) -> Bool { @contacts(other).size > 1 }
+
 // Where two edges meet, to within a millimeter, for telling someone where to look.
 pub fn Edge.meeting_point(self, other: Edge) -> Point {
   if not @crosses(other) { return @contacts(other).first() else panic("the edges meet") }

@@ -1,0 +1,126 @@
+// A ring is one closed line of an outline: its outside, or a hole.
+import ./defects { Defect, Flaw }
+import ./edges { Edge }
+import ./grid { Bounds, Point, TwiceArea }
+import ./spatial { Index }
+
+pub type Ring { pub readonly edges: List<Edge>, index: Index }
+  claim @edges.size >= 3
+  claim is_indexed(@edges, @index)
+  // No ring crosses or touches itself.
+  claim is_simple(@edges)
+
+spec fn is_indexed(edges: [Edge], index: Index) -> Bool {
+  index.items.size == edges.size
+    and every i in 0..edges.size { index.items[i] == edges[i].bounds() }
+}
+
+// Consecutive edges may share their corner, and no others may meet at all.
+spec fn clash(edges: [Edge], i: Int, j: Int) -> Bool {
+  0 <= i < j < edges.size
+    and edges[i].meets(edges[j])
+    and (not (j == i + 1 or (i == 0 and j == edges.size - 1)) or edges[i].runs_along(edges[j]))
+}
+
+pub spec fn is_simple(edges: [Edge]) -> Bool {
+  every i in 0..edges.size {
+    every j in i + 1..edges.size { not clash(edges, i, j) }
+  }
+}
+
+// Returns a later edge that clashes with edge i.
+fn find_clash(edges: [Edge], index: Index, i: Size) -> Size? {
+  proved require is_indexed(edges, index) and i < edges.size
+  claim if result is some(j) {
+    clash(edges, i, j)
+  } else {
+    every j in i + 1..edges.size { not clash(edges, i, j) }
+  }
+
+  for j in index.meeting(edges[i].bounds()) {
+    if j <= i or not edges[i].meets(edges[j]) { continue }
+    are_consecutive = j == i + 1 or (i == 0 and j == edges.size - 1)
+    if not are_consecutive or edges[i].runs_along(edges[j]) { return j }
+  }
+
+  none
+}
+
+// The edges from each point to the next. Rounding may have made two points one, which is no edge.
+pub fn edges_through(points: [Point]) -> List<Edge> {
+  var edges = List<Edge>()
+  for i in 1..points.size {
+    if points[i - 1] != points[i] { edges.push(Edge { from: points[i - 1], to: points[i] }) }
+  }
+
+  edges
+}
+
+// Checks a ring as GML gives it, with its first point repeated at the end.
+pub fn Ring.of(points: [Point]) -> Ring {
+  claim if succeeds { result.edges == edges_through(points) }
+
+  // A ring is refused only if it's open, too short or not simple.
+  claim succeeds
+    == (points.first() == points.last()
+      and edges_through(points).size >= 3
+      and is_simple(edges_through(points)))
+
+  if points.first() != points.last() { fail Defect { flaw: :not_closed, near: points.last() } }
+  edges = edges_through(points)
+  if edges.size < 3 { fail Defect { flaw: :too_few_corners, near: points.first() } }
+
+  index = Index(edges.map(edge => edge.bounds()))
+  for i in 0..edges.size {
+    j = find_clash(edges, index, i) else continue
+    flaw: Flaw = if edges[i].crosses(edges[j]) { :crosses_itself } else { :touches_itself }
+    fail Defect { flaw, near: edges[i].meeting_point(edges[j]) }
+  }
+
+  Ring { edges, index }
+}
+
+// The shoelace formula, which is positive for a ring that runs counterclockwise.
+pub spec fn shoelace(edges: [Edge]) -> Int {
+  edges.sum(edge => edge.from.x * edge.to.y - edge.to.x * edge.from.y)
+}
+
+pub fn Ring.signed_area(self) -> TwiceArea {
+  claim result == shoelace(@edges)
+
+  var area: TwiceArea = 0
+  for edge in @edges {
+    area += i128(edge.from.x) * edge.to.y - i128(edge.to.x) * edge.from.y
+  }
+
+  area
+}
+
+pub fn Ring.bounds(self) -> Bounds {
+  var bounds = @edges[0].bounds()
+  for edge in @edges { bounds = bounds.joined(edge.bounds()) }
+  bounds
+}
+
+// The edges whose bounds meet the target.
+pub fn Ring.edges_near(self, target: Bounds) -> List<Edge> {
+  @index.meeting(target).map(i => @edges[i])
+}
+
+pub type Side = inside | on_line | outside
+
+// Counts how often a ray that goes right from the point crosses the ring.
+pub fn Ring.side_of(self, point: Point) -> Side {
+  ray = Bounds.between(point, Point { ..point, x: grid.max_coordinate })
+  var is_inside = false
+  for edge in @edges_near(ray) {
+    if edge.has(point) { return :on_line }
+    rises = edge.from.y <= point.y < edge.to.y
+    falls = edge.to.y <= point.y < edge.from.y
+    if (rises and edge.turn(point) > 0) or (falls and edge.turn(point) < 0) {
+      is_inside = not is_inside
+    }
+  }
+
+  if is_inside { :inside } else { :outside }
+}
