@@ -6,6 +6,9 @@ pub table Flaw    | description: Str {
   not_closed      | "doesn't end where it starts"
   crosses_itself  | "crosses itself"
   touches_itself  | "touches or doubles back on itself"
+  hole_crosses    | "has a hole that crosses or runs along another of its lines"
+  hole_divides    | "has holes that cut it apart"
+  hole_outside    | "has a hole that isn't within its land"
 }
 
 pub data Defect { flaw: Flaw, near: Point? }

@@ -4,6 +4,7 @@ import ./grid { Bounds, Micrometers, Point }
 pub data Edge { from: Point, to: Point }
 
 pub fn Edge.bounds(self) -> Bounds { Bounds.between(@from, @to) }
+pub fn Edge.reversed(self) -> Edge { Edge { from: @to, to: @from } }
 pub fn Edge.length(self) -> Micrometers { @from.distance_to(@to) }
 
 // Twice the area of the triangle that the edge makes with the point. It's positive if the point is

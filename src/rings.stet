@@ -4,7 +4,8 @@ import ./edges { Edge }
 import ./grid { Bounds, Point, TwiceArea }
 import ./spatial { Index }
 
-pub type Ring { pub readonly edges: List<Edge>, index: Index }
+pub type Ring { pub readonly edges: List<Edge>, pub readonly signed_area: TwiceArea, index: Index }
+  claim @signed_area == shoelace(@edges)
   claim @edges.size >= 3
   claim is_indexed(@edges, @index)
   // No ring crosses or touches itself.
@@ -77,7 +78,7 @@ pub fn Ring.of(points: [Point]) -> Ring {
     fail Defect { flaw, near: edges[i].meeting_point(edges[j]) }
   }
 
-  Ring { edges, index }
+  Ring { edges, signed_area: signed_area_of(edges), index }
 }
 
 // The shoelace formula, which is positive for a ring that runs counterclockwise.
@@ -85,11 +86,11 @@ pub spec fn shoelace(edges: [Edge]) -> Int {
   edges.sum(edge => edge.from.x * edge.to.y - edge.to.x * edge.from.y)
 }
 
-pub fn Ring.signed_area(self) -> TwiceArea {
-  claim result == shoelace(@edges)
+fn signed_area_of(edges: [Edge]) -> TwiceArea {
+  claim result == shoelace(edges)
 
   var area: TwiceArea = 0
-  for edge in @edges {
+  for edge in edges {
     area += i128(edge.from.x) * edge.to.y - i128(edge.to.x) * edge.from.y
   }
 

@@ -1,13 +1,13 @@
 import ./shapes { closed, point, points }
 
 test "a ring's area has the sign of its direction" {
-  expect Ring.of(closed("0,0 4,0 4,3")).signed_area() == 12_000_000
-  expect Ring.of(closed("0,0 4,3 4,0")).signed_area() == -12_000_000
+  expect Ring.of(closed("0,0 4,0 4,3")).signed_area == 12_000_000
+  expect Ring.of(closed("0,0 4,3 4,0")).signed_area == -12_000_000
 }
 
 test "area is exact far from the origin" {
   ring = Ring.of(closed("99999999,-99999999 99999999.001,-99999999 99999999,-99999998.999"))
-  expect ring.signed_area() == 1
+  expect ring.signed_area == 1
 }
 
 test "repeated points, and corners on a straight line, are allowed" {
@@ -59,6 +59,6 @@ test "the area agrees with a count of the grid's points" (first: [Cell; 3], more
   ring = Ring.of(corners) catch _ { return }
 
   sides = List.filled_by(25, cell => ring.side_of(Point { x: cell % 5, y: cell / 5 }))
-  expect ring.signed_area().abs()
+  expect ring.signed_area.abs()
     == 2 * sides.count(side => side == :inside) + sides.count(side => side == :on_line) - 2
 }

@@ -1,5 +1,7 @@
 // Shapes for the other tests.
 import ./grid { Point }
+import ./rings { Ring }
+import ./tracts { Tract }
 
 // Reads corners in meters, such as "0,0 4,0 4,2.5".
 pub fn points(corners: Str) -> List<Point> {
@@ -16,4 +18,12 @@ pub fn closed(corners: Str) -> List<Point> {
   var ring = points(corners)
   ring.push(ring[0])
   ring
+}
+
+// Reads an outer ring and then any holes, with a slash before each.
+pub fn tract(outline: Str) -> Tract {
+  var holes = List<Ring>()
+  for corners in outline.split('/') { holes.push(Ring.of(closed(corners))) }
+  outer = holes.remove(0)
+  Tract.of(outer, holes)
 }

@@ -1,0 +1,62 @@
+import ./shapes { point, points, tract }
+
+const field = "0,0 10,0 10,10 0,10"
+const square_meter = 2_000_000
+
+test "holes are left out of the area, in either direction" {
+  outer = each(field, "0,0 0,10 10,10 10,0")
+  hole = each("1,1 3,1 3,3 1,3", "1,1 1,3 3,3 3,1")
+  expect tract("{outer} / {hole} / 5,5 8,5 8,7").area() == 93 * square_meter
+}
+
+test "the land is on the left of every edge" {
+  outer = each(field, "0,0 0,10 10,10 10,0")
+  hole = each("1,1 3,1 3,3", "1,1 3,3 3,1")
+  edges = tract("{outer} / {hole}").edges()
+  expect edges.size == 7
+  expect edges.has(Edge { from: point("0,0"), to: point("10,0") })
+  expect edges.has(Edge { from: point("3,1"), to: point("1,1") })
+}
+
+test "a hole isn't the tract's land" {
+  holed = tract("{field} / 1,1 3,1 3,3 1,3")
+  expect points("5,5 2,2 11,2").map(each => holed.surrounds(each)) == [true, false, false]
+}
+
+test "rings may touch at a point" {
+  expect tract("{field} / 5,0 6,2 4,2").area() == 98 * square_meter
+  expect tract("{field} / 2,2 4,2 4,4 / 4,4 6,4 6,6").area() == 96 * square_meter
+  expect tract("{field} / 5,0 4,2 3,2 / 5,0 7,2 6,2").area() == 98 * square_meter
+}
+
+test "a hole may not cross or follow another ring" {
+  holes = each("8,4 12,4 12,6 8,6", "2,0 4,0 4,2", "2,2 5,2 5,5 / 3,1 4,1 4,6", field)
+  expect tract("{field} / {holes}") fails Defect { flaw: :hole_crosses, .. }
+}
+
+test "holes may not cut the land apart, or pass out through their corners" {
+  holes = each("5,0 6,5 5,10 4,5", "5,0 6,3 5,5 / 5,5 6,7 5,10", "8,5 10,4 12,5 10,6")
+  expect tract("{field} / {holes}") fails Defect { flaw: :hole_divides, .. }
+}
+
+test "a hole has to be within the land" {
+  holes = each(
+    "20,20 22,20 22,22",
+    "10,5 12,4 12,6",
+    "-1,-1 11,-1 11,11 -1,11",
+    "1,1 9,1 9,9 1,9 / 4,4 5,4 5,5",
+    "1,1 5,4 4,5 / 1,1 9,1 9,9 1,9",
+  )
+  expect tract("{field} / {holes}") fails Defect { flaw: :hole_outside, .. }
+}
+
+type Cell = Int where 0 <= it < 49
+
+test "whatever holes are accepted, some land is left" (holes: List<[Cell; 3]>) {
+  triangles = holes.first_items(3).map(hole => hole.map(cell => " {cell % 7},{cell / 7}").join(""))
+  holed = tract("0,0 6,0 6,6 0,6" + triangles.map(corners => " /{corners}").join("")) catch _ {
+    return
+  }
+
+  expect holed.area() > 0
+}
