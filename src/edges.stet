@@ -5,6 +5,8 @@ pub data Edge { from: Point, to: Point }
 
 pub fn Edge.bounds(self) -> Bounds { Bounds.between(@from, @to) }
 pub fn Edge.reversed(self) -> Edge { Edge { from: @to, to: @from } }
+pub fn Edge.width(self) -> Int { (@to.x - @from.x).abs() }
+pub fn Edge.height(self) -> Int { (@to.y - @from.y).abs() }
 pub fn Edge.length(self) -> Micrometers { @from.distance_to(@to) }
 
 // Twice the area of the triangle that the edge makes with the point. It's positive if the point is
@@ -14,6 +16,18 @@ pub fn Edge.turn(self, point: Point) -> i128 {
 }
 
 pub fn Edge.has(self, point: Point) -> Bool { @bounds().has(point) and @turn(point) == 0 }
+
+// Whether some point of the edge is within `margin` millimeters of the point, on both axes.
+pub fn Edge.is_near(self, point: Point, margin: Int) -> Bool {
+  @bounds().grown(margin).has(point) and @turn(point).abs() <= i128(margin) * (@width() + @height())
+}
+
+// Whether the edges point away from each other by more than a right angle.
+pub fn Edge.opposes(self, other: Edge) -> Bool {
+  i128(@to.x - @from.x) * (other.to.x - other.from.x)
+      + i128(@to.y - @from.y) * (other.to.y - other.from.y)
+    < 0
+}
 
 fn Edge.separates_ends_of(self, other: Edge) -> Bool {
   (first, second) = (@turn(other.from), @turn(other.to))

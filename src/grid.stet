@@ -59,3 +59,12 @@ pub fn Bounds.joined(self, other: Bounds) -> Bounds {
     top: max(@top, other.top),
   }
 }
+
+pub fn Bounds.grown(self, margin: Int) -> Bounds {
+  Bounds {
+    left: @left - margin,
+    bottom: @bottom - margin,
+    right: @right + margin,
+    top: @top + margin,
+  }
+}

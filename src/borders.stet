@@ -1,0 +1,90 @@
+// Measures the border that two tracts share.
+import ./edges { Edge }
+import ./grid { Micrometers, Point }
+import ./tracts { Tract }
+
+// How many millimeters a corner may be from a line, and still be on it. It can't be zero, since
+// rounding alone can put a corner a millimeter from the slanted line that it was drawn on.
+pub type Tolerance = Int where 1 <= it <= 1000
+
+pub const default_tolerance = 2
+
+// Orders points from left to right, or from bottom to top.
+fn comes_before(a: Point, b: Point, is_level: Bool) -> Bool {
+  if is_level {
+    a.x < b.x or (a.x == b.x and a.y < b.y)
+  } else {
+    a.y < b.y or (a.y == b.y and a.x < b.x)
+  }
+}
+
+fn in_order(edge: Edge, is_level: Bool) -> Edge {
+  if comes_before(edge.to, edge.from, is_level) { edge.reversed() } else { edge }
+}
+
+// Whether the line starts and ends on the edge.
+pub fn lies_along(line: Edge, edge: Edge, tolerance: Tolerance) -> Bool {
+  edge.is_near(line.from, tolerance) and edge.is_near(line.to, tolerance)
+}
+
+// The line along which two edges run together, from the later of their starts to the earlier of
+// their ends.
+pub fn common_line(a: Edge, b: Edge, tolerance: Tolerance) -> Edge? {
+  claim if result is some(line) {
+    lies_along(line, a, tolerance) and lies_along(line, b, tolerance)
+  }
+
+  is_level = a.width() + b.width() >= a.height() + b.height()
+  (first, second) = (in_order(a, is_level), in_order(b, is_level))
+  line = Edge {
+    from: if comes_before(first.from, second.from, is_level) { second.from } else { first.from },
+    to: if comes_before(first.to, second.to, is_level) { first.to } else { second.to },
+  }
+
+  if not comes_before(line.from, line.to, is_level) { return none }
+  if lies_along(line, a, tolerance) and lies_along(line, b, tolerance) { line } else { none }
+}
+
+// Two edges share the very same line from either side, so it has the same length.
+pub proof fn same_from_either_side(a: Edge, b: Edge, tolerance: Tolerance) {
+  claim common_line(a, b, tolerance) == common_line(b, a, tolerance)
+  claim a.opposes(b) == b.opposes(a)
+}
+
+// Where two tracts meet at a corner, the tolerance lets a few millimeters of their edges seem to
+// run together.
+pub fn is_more_than_a_corner(line: Edge, tolerance: Tolerance) -> Bool {
+  max(line.width(), line.height()) >= 5 * tolerance
+}
+
+// A straight piece of a border, with the edge of each tract that it lies along.
+pub data Stretch { line: Edge, ours: Edge, theirs: Edge }
+
+pub type Border { pub readonly stretches: List<Stretch>, tolerance: Tolerance }
+  // A border is never just a corner. Some stretch of it has two ends that are well apart, and both
+  // lie on an edge of each tract.
+  claim any stretch in @stretches { is_more_than_a_corner(stretch.line, @tolerance) }
+  claim every stretch in @stretches { lies_along_both(stretch, @tolerance) }
+
+spec fn lies_along_both(stretch: Stretch, tolerance: Tolerance) -> Bool {
+  lies_along(stretch.line, stretch.ours, tolerance)
+    and lies_along(stretch.line, stretch.theirs, tolerance)
+}
+
+// Returns none unless the tracts are neighbors.
+pub fn Border.between(tract: Tract, other: Tract, tolerance: Tolerance) -> Border? {
+  var stretches = List<Stretch>()
+  for ours in tract.edges_near(other.bounds().grown(tolerance)) {
+    for theirs in other.edges_near(ours.bounds().grown(tolerance)) {
+      // Each edge has its land on its left, so the two sides of a border run opposite ways.
+      if ours.opposes(theirs) and common_line(ours, theirs, tolerance) is some(line) {
+        stretches.push(Stretch { line, ours, theirs })
+      }
+    }
+  }
+
+  if not stretches.any(stretch => is_more_than_a_corner(stretch.line, tolerance)) { return none }
+  Border { stretches, tolerance }
+}
+
+pub fn Border.length(self) -> Micrometers { @stretches.sum(stretch => stretch.line.length()) }

@@ -1,0 +1,103 @@
+import random
+import ./rings { Ring }
+import ./shapes { tract }
+
+const field = "0,0 10,0 10,10 0,10"
+const meter = 1_000_000
+
+// Measures from both sides, which have to agree.
+fn measure(a: Tract, b: Tract, tolerance: Tolerance = default_tolerance) -> Micrometers? {
+  length = Border.between(a, b, tolerance).map(border => border.length())
+  expect Border.between(b, a, tolerance).map(border => border.length()) == length
+  length
+}
+
+fn shared(a: Str, b: Str) -> Micrometers? { measure(tract(a), tract(b)) }
+
+test "a border is measured whether or not the corners coincide" {
+  expect shared(field, "10,0 20,0 20,10 10,10") == 10 * meter
+  expect shared(field, "10,4 10,14 20,14 20,4") == 6 * meter
+  expect shared(field, "10,3 20,3 20,5 10,5 10,4.5") == 2 * meter
+  expect shared(field, "10,5 15,5 15,15 5,15 5,10 10,10") == 10 * meter
+}
+
+test "a tract inside another's hole borders the hole" {
+  expect shared("{field} / 2,2 6,2 6,6 2,6", "2,2 6,2 6,6 2,6") == 16 * meter
+  expect shared("{field} / 2,2 6,2 6,6 2,6", "3,3 5,3 5,5 3,5") is none
+}
+
+test "a corner is no border" {
+  other = each(
+    "10,10 20,10 20,20 10,20",
+    "10,5 20,0 20,10",
+    "10,0 10.01,10 20,5",              // A thin wedge lies between them.
+    "10,2 15,5 10,8 20,5",             // They touch at two points.
+    "10,9.998 20,9.998 20,20 10,20",   // One corner is drawn 2 mm off.
+    "10,10 10.001,9.996 20,10 20,20",  // There's a stray point beside the corner.
+  )
+  expect shared(field, other) is none
+}
+
+test "a centimeter is a border" {
+  expect shared(field, "10,9.99 20,9.99 20,20 10,20") == 10_000
+}
+
+test "a gap wider than the tolerance parts two tracts" {
+  expect shared(field, "10.002,0 20,0 20,10 10.002,10") is not none
+  beyond = tract("10.003,0 20,0 20,10 10.003,10")
+  expect measure(tract(field), beyond) is none
+  expect measure(tract(field), beyond, tolerance: 3) is not none
+}
+
+test "a corner that's rounded off a slanted line is still on it" {
+  length = shared("0,0 300,100 0,100", "100,33.333333 200,0 200,66.666667") else panic("no border")
+  expect (length - 105_409_255).abs() < 1000
+}
+
+// Turns corners about the origin and moves them far away, before they're rounded.
+fn turned(corners: [(F64, F64)], angle: F64) -> Tract {
+  var points = corners.map(((x, y)) => {
+    east = 500_000.0 + x * angle.cos() - y * angle.sin()
+    north = 4_000_000.0 + x * angle.sin() + y * angle.cos()
+    Point.nearest(east, north, :meters) else panic("that's on the grid")
+  })
+
+  points.push(points[0])
+  Tract.of(Ring.of(points), [])
+}
+
+// A rectangle with spare corners along its sides, as its own surveyor might have drawn it.
+fn surveyed(box: grid.Bounds, edit rng: random.Rng) -> List<(F64, F64)> {
+  ends = [
+    (box.left, box.bottom),
+    (box.right, box.bottom),
+    (box.right, box.top),
+    (box.left, box.top),
+  ]
+  var corners = List<(F64, F64)>()
+  for side, (x, y) in ends {
+    (next_x, next_y) = ends[(side + 1) % 4]
+    for part in [0.0, 0.05 + 0.4 * rng.float(), 0.55 + 0.4 * rng.float()] {
+      corners.push(
+        (100.0 * (F64(x) + part * F64(next_x - x)), 100.0 * (F64(y) + part * F64(next_y - y)))
+      )
+    }
+  }
+
+  corners
+}
+
+test "at any angle, rectangles share what they did before they were rounded" (seed: u32) {
+  var rng = random.new(seed)
+  angle = rng.float() * 6.3
+  ours = turned(surveyed(grid.Bounds { left: 0, bottom: 0, right: 2, top: 3 }, edit rng), angle)
+  for bottom in -3..=4 {
+    theirs =
+      turned(surveyed(grid.Bounds { left: 2, bottom, right: 3, top: bottom + 2 }, edit rng), angle)
+    expected = (min(3, bottom + 2) - max(0, bottom)) * 100 * meter
+    match measure(ours, theirs) {
+      some(length) => expect expected > 0 and (length - expected).abs() <= 3000
+      none => expect expected <= 0
+    }
+  }
+}
