@@ -1,0 +1,191 @@
+"""The Python side of gml.stet, for GML 2, 3.1 and 3.2."""
+import re
+from xml.etree import ElementTree
+
+from stet import BadXml, Feature, Polygon, Shape
+
+GML_NAMESPACES = ("{http://www.opengis.net/gml}", "{http://www.opengis.net/gml/3.2}")
+MEMBER_NAMES = {"featureMember", "featureMembers", "member"}
+POLYGON_NAMES = {"Polygon", "PolygonPatch", "Rectangle", "Triangle"}
+LINE_NAMES = {"LinearRing", "LineString", "LineStringSegment"}
+LINE_GROUP_NAMES = {"Ring", "curveMember", "Curve", "CompositeCurve", "segments"}
+LABEL_NAMES = {"name", "description", "identifier"}
+LINK = "{http://www.w3.org/1999/xlink}href"
+
+# Python's float also takes "nan", "1_0" and other scripts' digits.
+NUMBER = re.compile(r"[-+]?([0-9]+(\.[0-9]*)?|\.[0-9]+)([eE][-+]?[0-9]+)?")
+
+
+class Unreadable(Exception):
+    """A fault in one feature's outline."""
+
+
+def local_name(name):
+    return name.rpartition("}")[2]
+
+
+def gml_name(element):
+    """The element's name, or None if it belongs to some other vocabulary."""
+    is_gml = element.tag.startswith(GML_NAMESPACES) or not element.tag.startswith("{")
+    return local_name(element.tag) if is_gml else None
+
+
+def contents(element):
+    return [child for child in element if gml_name(child) not in LABEL_NAMES]
+
+
+def read_position(words):
+    """Returns x and y, and drops any height."""
+    if len(words) not in (2, 3):
+        raise Unreadable("has a position that isn't two or three numbers")
+    if not all(NUMBER.fullmatch(word) for word in words):
+        raise Unreadable("has a coordinate that isn't a number")
+    return float(words[0]), float(words[1])
+
+
+def read_positions(element, dimension):
+    name, text = gml_name(element), element.text or ""
+    if name == "pos":
+        return [read_position(text.split())]
+    if name == "coord":
+        return [read_position([(axis.text or "").strip() for axis in element])]
+    if name == "posList":
+        dimension = element.get("srsDimension", element.get("dimension", dimension))
+        if dimension not in ("2", "3"):
+            raise Unreadable("has a dimension other than 2 or 3")
+        words, size = text.split(), int(dimension)
+        if len(words) % size:
+            raise Unreadable("has a position with a coordinate missing")
+        return [read_position(words[at : at + size]) for at in range(0, len(words), size)]
+    if name == "coordinates":
+        between_tuples, between_axes = element.get("ts", " "), element.get("cs") or ","
+        decimal = element.get("decimal") or "."
+        tuples = text.split(between_tuples if between_tuples.strip() else None)
+        positions = [each.strip().split(between_axes) for each in tuples if each.strip()]
+        return [read_position([word.strip().replace(decimal, ".") for word in words]) for words in positions]
+    raise Unreadable(f"uses {local_name(element.tag)}, which isn't supported")
+
+
+def read_line(element, dimension):
+    """Returns the positions along a ring, or along one of the lines that make one up."""
+    name, dimension = gml_name(element), element.get("srsDimension", dimension)
+    if name in LINE_NAMES:
+        return [position for child in contents(element) for position in read_positions(child, dimension)]
+    if name not in LINE_GROUP_NAMES:
+        raise Unreadable(f"uses {local_name(element.tag)}, but only straight lines are supported")
+
+    positions = []
+    for child in contents(element):
+        line = read_line(child, dimension)
+        if positions and line and positions[-1] != line[0]:
+            raise Unreadable("has a gap between two of its lines")
+        positions += line
+    return positions
+
+
+def read_polygon(element, dimension):
+    outer, holes = [], []
+    for boundary in contents(element):
+        name = gml_name(boundary)
+        if name not in ("exterior", "outerBoundaryIs", "interior", "innerBoundaryIs"):
+            raise Unreadable(f"uses {local_name(boundary.tag)}, which isn't supported")
+        rings = outer if name in ("exterior", "outerBoundaryIs") else holes
+        rings += [[axis for position in read_line(ring, dimension) for axis in position] for ring in boundary]
+    if len(outer) != 1:
+        raise Unreadable("has a polygon without exactly one outer ring")
+    return Polygon(outer + holes)
+
+
+def find_polygons(element, dimension="2", system=None):
+    """Yields each polygon at or below the element, with the name of its coordinate system."""
+    dimension, system = element.get("srsDimension", dimension), element.get("srsName", system)
+    if gml_name(element) in POLYGON_NAMES:
+        yield read_polygon(element, dimension), system
+        return
+    for child in element:
+        yield from find_polygons(child, dimension, system)
+
+
+def envelope_system(element):
+    """The coordinate system that a feature's or a collection's boundedBy gives to all that's in it."""
+    envelope = element.find("{*}boundedBy/*")
+    return None if envelope is None else envelope.get("srsName")
+
+
+def read_feature(element, feature_id, default_system):
+    try:
+        # Passing over a link would silently lose a hole, or a piece of the parcel.
+        if any(gml_name(each) and LINK in each.attrib and len(each) == 0 for each in element.iter()):
+            raise Unreadable("links to geometry elsewhere, which isn't supported")
+        found = list(find_polygons(element, system=envelope_system(element) or default_system))
+    except Unreadable as reason:
+        return Feature(feature_id, [], Shape.unreadable(str(reason)))
+    except RecursionError:
+        return Feature(feature_id, [], Shape.unreadable("is nested too deeply"))
+
+    systems = [system for _, system in found if system]
+    return Feature(feature_id, systems, Shape.drawn([polygon for polygon, _ in found]))
+
+
+def read_id(element, field):
+    if field is not None:
+        for child in element:
+            if local_name(child.tag) == field:
+                return (child.text or "").strip()
+    for name, value in element.attrib.items():
+        if local_name(name) in (("id", "fid") if field is None else (field,)):
+            return value.strip()
+    return None
+
+
+class Reader:
+    def __init__(self, id_field, wanted):
+        self.id_field = id_field
+        self.wanted = set(wanted)
+        self.parser = ElementTree.XMLPullParser(["start", "end"])
+        self.open_elements = []
+        self.default_system = None
+        self.features = []
+
+    @staticmethod
+    def open(id_field, wanted):
+        return Reader(id_field, wanted)
+
+    def feed(self, chunk):
+        self.advance(lambda: self.parser.feed(bytes(chunk)))
+
+    def finish(self):
+        self.advance(self.parser.close)
+        return self.features
+
+    def advance(self, step):
+        try:
+            step()
+            events = list(self.parser.read_events())
+        except (ElementTree.ParseError, LookupError, ValueError) as error:  # The last two are for encodings.
+            raise BadXml(str(error)) from None
+
+        for event, element in events:
+            if event == "start":
+                self.open_elements.append(element)
+            else:
+                self.open_elements.pop()
+                self.end_element(element)
+
+    def is_collection(self, element):
+        return element is self.open_elements[0] or element.tag.endswith("Collection")
+
+    def end_element(self, element):
+        parents = self.open_elements
+        if len(parents) >= 2 and local_name(parents[-1].tag) in MEMBER_NAMES and self.is_collection(parents[-2]):
+            feature_id = read_id(element, self.id_field)
+            if feature_id in self.wanted:
+                self.features.append(read_feature(element, feature_id, self.default_system))
+        elif parents and self.is_collection(parents[-1]):
+            if local_name(element.tag) == "boundedBy":
+                self.default_system = envelope_system(parents[-1])
+        else:
+            return
+
+        # Forget what has been read, so that memory doesn't grow with the file.
+        parents[-1].remove(element)

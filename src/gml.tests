@@ -1,0 +1,118 @@
+// These tests call the real Python, in its sandbox.
+
+const triangle: List<F64> = [0.0, 0.0, 4.0, 0.0, 4.0, 3.5, 0.0, 0.0]
+const triangle_ring = "<g:LinearRing><g:posList>0 0 4 0 4 3.5 0 0</g:posList></g:LinearRing>"
+
+// Feeds a few bytes at a time, so that tags and numbers are split between pieces.
+fn read_xml(xml: Str, id_field: Text? = none) -> List<Feature> {
+  var reader = Reader.open(id_field, ["a", "é"])
+  for chunk in xml.bytes.chunks(61) { reader.feed(chunk) }
+  reader.finish()
+}
+
+fn collection(members: Str, version: Str = "/3.2") -> Text {
+  names = `xmlns="urn:county" xmlns:xlink="http://www.w3.org/1999/xlink"`
+  "<Parcels {names} xmlns:g='http://www.opengis.net/gml{version}'>{members}</Parcels>"
+}
+
+fn member(geometry: Str) -> Text {
+  "<featureMember><Parcel g:id='a'><shape>{geometry}</shape></Parcel></featureMember>"
+}
+
+fn polygon(ring: Str, attributes: Str = "") -> Text {
+  "<g:Polygon {attributes}><g:exterior>{ring}</g:exterior></g:Polygon>"
+}
+
+fn shape_of(geometry: Str) -> Shape { read_xml(collection(member(geometry)))[0].shape }
+
+fn line(positions: Str) -> Text {
+  "<g:curveMember><g:LineString><g:posList>{positions}</g:posList></g:LineString></g:curveMember>"
+}
+
+test "each way of writing positions is read" {
+  positions = each(
+    "<g:posList>\n 0 0 4. 0\t+4 .35e1 0 0 </g:posList>",
+    "<g:posList srsDimension='3'>0 0 9 4 0 9 4 3.5 9 0 0 9</g:posList>",
+    "<g:pos>0 0</g:pos><g:pos>4 0 9</g:pos><g:pos>4 3.5</g:pos><g:pos>0 0</g:pos>",
+    "<g:coordinates>0,0 4,0,9\n4,3.5 0,0</g:coordinates>",
+    "<g:coordinates cs=' ' ts=';' decimal=','>0 0; 4 0; 4 3,5; 0 0</g:coordinates>",
+    "<g:coord><g:X>0</g:X><g:Y>0</g:Y></g:coord><g:posList>4 0 4 3.5 0 0</g:posList>",
+  )
+  expect shape_of(polygon("<g:LinearRing>{positions}</g:LinearRing>"))
+    == :drawn([Polygon { rings: [triangle] }])
+}
+
+test "a dimension is inherited" {
+  ring = "<g:LinearRing><g:posList>0 0 9 4 0 9 4 3.5 9 0 0 9</g:posList></g:LinearRing>"
+  expect shape_of(polygon(ring, "srsDimension='3'")) == :drawn([Polygon { rings: [triangle] }])
+}
+
+test "GML 2's boundaries are read, with the outer one first" {
+  hole = "<g:LinearRing><g:coordinates>1,2 3,4</g:coordinates></g:LinearRing>"
+  geometry = "<g:Polygon><g:innerBoundaryIs>{hole}</g:innerBoundaryIs>"
+    + "<g:outerBoundaryIs>{triangle_ring}</g:outerBoundaryIs></g:Polygon>"
+  expect read_xml(collection(member(geometry), version: ""))[0].shape
+    == :drawn([Polygon { rings: [triangle, [1.0, 2.0, 3.0, 4.0]] }])
+}
+
+test "a surface may have several pieces, and a ring several lines" {
+  ring = "<g:Ring>" + line("0 0 4 0") + line("4 0 4 3.5 0 0") + "</g:Ring>"
+  patch = "<g:PolygonPatch><g:exterior>{ring}</g:exterior></g:PolygonPatch>"
+  members = "{polygon(triangle_ring)}<g:Surface><g:patches>{patch}</g:patches></g:Surface>"
+  :drawn([first, second]) = shape_of(
+    "<g:MultiSurface><g:surfaceMembers>{members}</g:surfaceMembers></g:MultiSurface>"
+  ) else panic("expected two polygons")
+  expect first.rings == [triangle] and second.rings[0].size == 10
+}
+
+table Fault | geometry: Text                           | reason: Str {
+  word      | polygon(line("0 0 4 nan"))               | "isn't a number"
+  odd       | polygon(line("0 0 4"))                   | "a coordinate missing"
+  dimension | polygon(line("0 0"), "srsDimension='0'") | "other than 2 or 3"
+  gap       | polygon("<g:Ring>" + line("0 0") + line("1 1") + "</g:Ring>") | "a gap"
+  arc       | polygon("<g:Ring><g:Arc/></g:Ring>")     | "uses Arc"
+  no_ring   | polygon("")                              | "exactly one outer ring"
+  link      | "<g:surfaceMember xlink:href='#b'/>"     | "links to geometry"
+  deep      | "<x>".repeat(2000) + "</x>".repeat(2000) | "nested too deeply"
+}
+
+test "an outline that can't be read says why" {
+  fault = each(Fault.all)
+  expect shape_of(fault.geometry) is :unreadable(reason) and reason.contains(fault.reason)
+}
+
+test "features are chosen by their ids, or by a field" {
+  xml = collection(
+    "<g:featureMembers><P fid='a'><PIN> é </PIN></P><P g:id='b'><PIN>c</PIN></P></g:featureMembers>"
+      + "<member><FeatureCollection><member><P g:id='é' PIN='a'/></member></FeatureCollection></member>"
+  )
+  expect read_xml(xml).map(feature => feature.id) == ["a", "é"]
+  expect read_xml(xml, id_field: "PIN").map(feature => feature.id) == ["é", "a"]
+}
+
+test "a coordinate system comes from the geometry, or else from the collection" {
+  envelope = "<g:boundedBy><g:Envelope srsName='outer'/></g:boundedBy>"
+  members = member(polygon(triangle_ring)) + member(polygon(triangle_ring, "srsName='own'"))
+  expect read_xml(collection(envelope + members)).flat_map(feature => feature.systems)
+    == ["outer", "own"]
+}
+
+test "broken XML is refused, and so is an entity from another file" {
+  xml = each(
+    "",
+    "<a><b></a>",
+    "<a>",
+    "<?xml version='1.0' encoding='runes'?><a/>",
+    "<!DOCTYPE a [<!ENTITY e SYSTEM 'other.xml'>]><a>&e;</a>",
+  )
+  expect read_xml(xml) fails BadXml { .. }
+}
+
+test "damaged input is read or refused, and never panics" (position: u16, new_byte: u8) {
+  var xml = copy collection(member(polygon(triangle_ring))).bytes
+  xml[Int(position) % xml.size] = new_byte
+  var reader = Reader.open(none, ["a"])
+  reader.feed(xml) catch _ { return }
+  features = reader.finish() catch _ { return }
+  expect features.size <= 1
+}
