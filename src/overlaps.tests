@@ -1,0 +1,52 @@
+import ./shapes { tract }
+
+const field = "0,0 10,0 10,10 0,10"
+
+fn overlap(a: Str, b: Str) -> Bool {
+  find(tract(a), tract(b), borders.default_tolerance) is not none
+}
+
+test "overlaps are found" {
+  other = each(
+    field,
+    "8,8 12,8 12,12 8,12",
+    "4,4 6,4 6,6",
+    "-1,4 99,4 99,6 -1,6",
+    "5,0 10,5 5,10 0,5",  // Every corner is on the field's boundary.
+    "-1,-1 99,99 -1,99",  // It enters and leaves through the field's corners.
+    "9.99,0 20,0 20,10 9.99,10",
+  )
+  expect overlap(field, other) and overlap(other, field)
+}
+
+test "neighbors don't overlap" {
+  other = each(
+    "10,0 20,0 20,10 10,10",
+    "10,10 20,10 20,20",
+    "10,5 20,0 20,10",
+    "9.998,2 20,2 20,8 9.998,8",
+  )
+  expect not overlap(field, other)
+  expect not overlap("{field} / 2,2 6,2 6,6 2,6", "2,2 6,2 6,6 2,6")
+  expect not overlap("0,0 300,100 0,100", "100,33.333333 200,0 200,66.666667")
+}
+
+type Cell = Int where 0 <= it < 16
+
+fn triangle(cells: [Cell; 3]) -> Tract {
+  tract(cells.map(cell => "{cell % 4},{cell / 4}").join(" "))
+}
+
+// Two triangles are apart just when an edge of one has all of the other on its outer side.
+fn has_separating_edge(a: Tract, b: Tract) -> Bool {
+  a.edges().any(edge => b.edges().all(other => edge.turn(other.from) <= 0))
+}
+
+test "triangles overlap unless a line separates them" (pairs: List<([Cell; 3], [Cell; 3])>) {
+  for (first, second) in pairs {
+    a = triangle(first) catch _ { continue }
+    b = triangle(second) catch _ { continue }
+    expect (find(a, b, borders.default_tolerance) is none)
+      == (has_separating_edge(a, b) or has_separating_edge(b, a))
+  }
+}
