@@ -1,4 +1,5 @@
 // Shapes for the other tests.
+import ./gml { Feature, Polygon }
 import ./grid { Point }
 import ./rings { Ring }
 import ./tracts { Tract }
@@ -26,4 +27,13 @@ pub fn tract(outline: Str) -> Tract {
   for corners in outline.split('/') { holes.push(Ring.of(closed(corners))) }
   outer = holes.remove(0)
   Tract.of(outer, holes)
+}
+
+// A feature with one polygon, written as for `tract`, and not checked.
+pub fn feature(id: Str, outline: Str) -> Feature {
+  rings: List<gml.Positions> = outline.split('/').map(corners => {
+    closed(corners).flat_map(corner => [F64(corner.x) / 1000.0, F64(corner.y) / 1000.0])
+  })
+
+  Feature { id, systems: [], shape: :drawn([Polygon { rings }]) }
 }
