@@ -22,12 +22,14 @@ pub fn Edge.is_near(self, point: Point, margin: Int) -> Bool {
   @bounds().grown(margin).has(point) and @turn(point).abs() <= i128(margin) * (@width() + @height())
 }
 
-// Whether the edges point away from each other by more than a right angle.
-pub fn Edge.opposes(self, other: Edge) -> Bool {
+// The dot product of the edges' directions.
+pub fn Edge.dot(self, other: Edge) -> i128 {
   i128(@to.x - @from.x) * (other.to.x - other.from.x)
-      + i128(@to.y - @from.y) * (other.to.y - other.from.y)
-    < 0
+    + i128(@to.y - @from.y) * (other.to.y - other.from.y)
 }
+
+// Whether the edges point away from each other by more than a right angle.
+pub fn Edge.opposes(self, other: Edge) -> Bool { @dot(other) < 0 }
 
 fn Edge.separates_ends_of(self, other: Edge) -> Bool {
   (first, second) = (@turn(other.from), @turn(other.to))
