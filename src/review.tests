@@ -1,0 +1,115 @@
+import ./gml { Feature }
+import ./shapes { feature }
+
+const field = "0,0 10,0 10,10 0,10"
+const east = "10,0 20,0 20,10 10,10"
+const bow_tie = "0,0 10,0 0,10 10,10"
+const meter = 1_000_000
+const square_meter = 2_000_000
+
+fn review_of(features: [Feature], rows: Str) -> Review {
+  Review.of(County(copy features, :meters), Roll.read("parcel,status,farm\n{rows}"), 2)
+}
+
+test "one bad parcel sends back its whole application, and no other" {
+  review = review_of(
+    [feature("1", bow_tie), feature("2", east), feature("3", "50,0 60,0 60,10")],
+    "1,applicant,Oak\n2,applicant,Oak\n3,applicant,Elm\n",
+  )
+  expect review.sheets.map(sheet => sheet.application.farm) == ["Elm"]
+  expect review.sent_back.flat_map(sheet => sheet.corrections).map(each => each.parcel) == ["1"]
+}
+
+test "a farm whose parcels overlap is sent back" {
+  review =
+    review_of([feature("1", field), feature("2", field)], "1,applicant,Oak\n2,applicant,Oak\n")
+  expect review.sheets.is_empty() and review.sent_back[0].corrections[0].problem is :overlap(_)
+}
+
+test "a bad protected parcel gives no frontage" {
+  review = review_of(
+    [feature("1", "0,0 10,10 10,0 0,10"), feature("2", east)],
+    "1,protected,\n2,applicant,\n",
+  )
+  expect review.left_out.size == 1 and review.sheets[0].neighbors.is_empty()
+}
+
+test "an overlap with protected land is noted" {
+  review = review_of(
+    [feature("1", "0,0 11,0 11,10 0,10"), feature("2", east)],
+    "1,protected,\n2,applicant,\n",
+  )
+  expect review.sheets[0].overlaps.map(overlap => (overlap.first, overlap.second)) == [("2", "1")]
+}
+
+test "the best score is first, then the largest block, then the name" {
+  features = [
+    feature("d", "50,0 51,0 51,1"),
+    feature("c", "60,0 61,0 61,1"),
+    feature("e", "70,0 99,0 99,99"),
+    feature("f", east),
+    feature("p", field),
+  ]
+  review =
+    review_of(features, "d,applicant,\nc,applicant,\ne,applicant,\nf,applicant,\np,protected,\n")
+  expect review.sheets.map(sheet => sheet.application.farm) == ["f", "e", "c", "d"]
+}
+
+// The model is a checkerboard of one-meter cells, in which areas and borders are just counted.
+type Owner = nobody | protected | oak | elm
+const width = 5
+
+fn cells_beside(cell: Int) -> List<Int> {
+  List
+    .filled_by(width * width, other => other)
+    .filter(
+      other => (other % width - cell % width).abs() + (other / width - cell / width).abs() == 1
+    )
+}
+
+// The sizes of the groups of protected cells and the farm's that have some of the farm's, largest
+// first.
+fn model_blocks(owners: [Owner], farm: Owner) -> List<Int> {
+  var seen = Set<Int>(), sizes = List<Int>()
+  for start, owner in owners {
+    if owner != farm or not seen.add(start) { continue }
+    var waiting: List<Int> = [start], size = 0
+    while waiting.pop() is some(cell) {
+      size += 1
+      for next in cells_beside(cell) {
+        if [farm, :protected].has(owners[next]) and seen.add(next) { waiting.push(next) }
+      }
+    }
+
+    sizes.push(size)
+  }
+
+  sizes.sorted().reversed()
+}
+
+test "every sheet agrees with a count of cells" (owners: [Owner; 25]) {
+  var features = List<Feature>(), rows = ""
+  for cell, owner in owners {
+    (x, y) = (cell % width, cell / width)
+    features.push(feature("{cell}", "{x},{y} {x + 1},{y} {x + 1},{y + 1} {x},{y + 1}"))
+    if owner == :protected { rows.add("{cell},protected,\n") }
+    if owner is :oak | :elm { rows.add("{cell},applicant,{owner.name}\n") }
+  }
+
+  review = review_of(features, rows)
+  expect review.sent_back.is_empty()
+  for sheet in review.sheets {
+    farm = Owner.from_name(sheet.application.farm) else panic("the roll names only these farms")
+    cells = List.filled_by(owners.size, cell => cell).filter(cell => owners[cell] == farm)
+    beside = cells.flat_map(cells_beside)
+    expect sheet.area == cells.size * square_meter
+    expect sheet.frontage.boundary
+      == (4 * cells.size - beside.count(cell => owners[cell] == farm)) * meter
+    expect sheet.frontage.protected == beside.count(cell => owners[cell] == :protected) * meter
+    expect sheet.neighbors.sum(neighbor => neighbor.border) == sheet.frontage.protected
+    expect Set.of(sheet.neighbors.map(neighbor => neighbor.parcel))
+      == Set.of(beside.filter(cell => owners[cell] == :protected).map(cell => "{cell}"))
+    expect sheet.blocks.map(block => Int(block.area / square_meter)) == model_blocks(owners, farm)
+    expect sheet.overlaps.is_empty()
+  }
+}
