@@ -1,0 +1,63 @@
+import ./county { County }
+import ./gml { Feature }
+import ./roll { Roll }
+import ./shapes { feature }
+
+const field = "0,0 100,0 100,100 0,100"
+const east = "100,0 200,0 200,100 100,100"
+
+fn report_of(features: [Feature], rows: Str) -> Text {
+  roll = Roll.read("parcel,status,farm\n{rows}")
+  write(Review.of(County(copy features, :meters), roll, 2), :meters)
+}
+
+test "a sheet has the farm's area, frontage and block" {
+  expect report_of([feature("1", field), feature("2", east)], "1,protected,\n2,applicant,Oak\n")
+    == """
+      == Applications ==
+      Farm  Score      Area  Frontage     Block  If accepted
+      Oak    25.0  1.000 ha  100.00 m  2.000 ha  enlarges B1
+
+      == Sheet: Oak ==
+      Parcels             2
+      Area                1.000 ha
+      Boundary            400.00 m
+      Protected frontage  100.00 m
+                          100.00 m with 1 in B1
+      Block if accepted   2.000 ha, enlarges B1 (now 1.000 ha)
+      Score               25.0
+
+      == Protected blocks today ==
+      Block      Area  Parcels
+      B1     1.000 ha  1
+
+      """
+}
+
+test "a sheet that's sent back has the reasons, and no figures" {
+  text = report_of([feature("1", "0,0 4,4 4,0 0,4")], "1,applicant,Oak\n2,applicant,Oak\n")
+  expect text.contains("""
+    Oak       -     -         -      -  sent back
+
+    == Sheet: Oak ==
+    Parcels                   1, 2
+    Sent back for correction  The outline of parcel 1 crosses itself near (2.00, 2.00).
+    Sent back for correction  Parcel 2 isn't on the map.
+
+    == Protected
+    """)
+}
+
+test "faults in protected land are listed once, and the sheet warns of them" {
+  features = [feature("1", field), feature("2", field), feature("4", east)]
+  text = report_of(features, "1,protected,\n2,protected,\n3,protected,\n4,applicant,\n")
+  expect text.count("Parcels 1 and 2 overlap") == 1
+    and text.count("Parcel 3 isn't on the map.") == 1
+  expect text.contains("B2 has overlapping parcels")
+    and text.contains("1 protected parcel is left out")
+}
+
+test "a name can't put escapes or lines in the report" {
+  text = report_of([], "\"a\x1b[2J\nScore\",protected,\nb,applicant,\"c\x1b\nScore\"\n")
+  expect not text.has(0x1b) and not text.contains("\nScore")
+}
