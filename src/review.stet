@@ -93,3 +93,10 @@ pub fn Review.of(county: County, roll: Roll, tolerance: Tolerance) -> Review {
   )
   Review { sheets, sent_back, preserve, left_out }
 }
+
+pub fn Review.needs_corrections(self) -> Bool {
+  not @sent_back.is_empty()
+    or not @left_out.is_empty()
+    or @sheets.any(sheet => not sheet.overlaps.is_empty())
+    or @preserve.blocks.any(block => not block.overlaps.is_empty())
+}
