@@ -2,11 +2,11 @@
 import graph
 import ./borders { Border, Tolerance }
 import ./grid { TwiceArea }
-import ./land { Land, Overlap }
+import ./land { Land, Mismatch }
 
-// Its plots are connected by shared borders. `overlaps` are those of its plots with other protected
-// ones.
-pub data Block { parcels: List<Text>, area: TwiceArea, overlaps: List<Overlap> }
+// Its plots are connected by shared borders. `mismatches` are those of its plots with other
+// protected ones.
+pub data Block { parcels: List<Text>, area: TwiceArea, mismatches: List<Mismatch> }
 
 // All the protected land. `block_of` has the position in `blocks` for each of the land's plots.
 pub type Preserve {
@@ -51,13 +51,13 @@ pub fn Preserve.new(take land: Land, tolerance: Tolerance) -> Preserve {
   var blocks = groups.to_lists().map(members => Block {
     parcels: Set.of(members.map(member => land.plots[member].parcel)).keys(),
     area: members.sum(member => land.plots[member].tract.area()),
-    overlaps: [],
+    mismatches: [],
   })
 
   for (first, second) in land.close_pairs(tolerance) {
-    overlap = land.plots[first].overlap(land.plots[second], tolerance) else continue
-    blocks[block_of[first]].overlaps.push(overlap)
-    if block_of[second] != block_of[first] { blocks[block_of[second]].overlaps.push(overlap) }
+    mismatch = land.plots[first].mismatch(land.plots[second], tolerance) else continue
+    blocks[block_of[first]].mismatches.push(mismatch)
+    if block_of[second] != block_of[first] { blocks[block_of[second]].mismatches.push(mismatch) }
   }
 
   Preserve { land, blocks, block_of }

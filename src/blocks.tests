@@ -18,8 +18,8 @@ fn created(preserve: Preserve, farm: Land) -> List<NewBlock> {
 test "borders make blocks, and corners don't" {
   preserve = Preserve(squares([("a", 0, 0), ("b", 3, 1), ("c", 2, 0), ("d", 1, 0)]), 2)
   expect preserve.blocks == [
-    Block { parcels: ["a", "c", "d"], area: 3 * square_meter, overlaps: [] },
-    Block { parcels: ["b"], area: square_meter, overlaps: [] },
+    Block { parcels: ["a", "c", "d"], area: 3 * square_meter, mismatches: [] },
+    Block { parcels: ["b"], area: square_meter, mismatches: [] },
   ]
 }
 
@@ -45,5 +45,5 @@ test "with nothing protected, a farm is a block by itself" {
 
 test "an overlap is noted in each block that it affects" {
   preserve = Preserve(squares([("a", 0, 0), ("b", 0, 0), ("c", 5, 5)]), 2)
-  expect preserve.blocks.map(block => block.overlaps.size) == [1, 1, 0]
+  expect preserve.blocks.map(block => block.mismatches.size) == [1, 1, 0]
 }

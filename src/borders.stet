@@ -88,3 +88,18 @@ pub fn Border.between(tract: Tract, other: Tract, tolerance: Tolerance) -> Borde
 }
 
 pub fn Border.length(self) -> Micrometers { @stretches.sum(stretch => stretch.line.length()) }
+
+// No real strip of land is this narrow, in millimeters.
+const narrow_gap = 100
+
+// How far apart two tracts may be, and still have a border or a narrow gap between them.
+pub fn reach(tolerance: Tolerance) -> Tolerance { max(tolerance, narrow_gap) }
+
+// The length of border, if it's a meter or more, that only a narrow gap keeps two tracts from
+// sharing. That usually means that the map is coarser than the tolerance.
+pub fn missed_length(tract: Tract, other: Tract, tolerance: Tolerance) -> Micrometers? {
+  possible = try Border.between(tract, other, reach(tolerance))
+  counted = Border.between(tract, other, tolerance).map(border => border.length()) else 0
+  missed = possible.length() - counted
+  if missed >= 1_000_000 { missed } else { none }
+}

@@ -101,3 +101,10 @@ test "at any angle, rectangles share what they did before they were rounded" (se
     }
   }
 }
+
+test "only a narrow gap is a missed border" {
+  // The line runs from one tract's corner to the other's, so it slants across the gap.
+  expect missed_length(tract(field), tract("10.1,0 20,0 20,10 10.1,10"), 2) == 10_000_500
+  other = each("10.2,0 20,0 20,10 10.2,10", "10,0 20,0 20,10 10,10", "10,10 20,10 20,20")
+  expect missed_length(tract(field), tract(other), 2) is none
+}

@@ -1,6 +1,6 @@
 // A set of tracts, each with the id of its parcel, that can be searched by place.
 import ./borders { Tolerance }
-import ./grid { Point, TwiceArea }
+import ./grid { Micrometers, Point, TwiceArea }
 import ./overlaps
 import ./spatial { Index }
 import ./tracts { Tract }
@@ -19,6 +19,18 @@ pub fn Plot.overlap(self, other: Plot, tolerance: Tolerance) -> Overlap? {
   }
 }
 
+// Two parcels that run side by side for this length, with a narrow gap between them.
+pub data Gap { first: Text, second: Text, length: Micrometers }
+
+// A sign that two outlines which should fit together don't.
+pub type Mismatch = overlap(Overlap) | gap(Gap)
+
+pub fn Plot.mismatch(self, other: Plot, tolerance: Tolerance) -> Mismatch? {
+  if @overlap(other, tolerance) is some(overlap) { return :overlap(overlap) }
+  length = try borders.missed_length(@tract, other.tract, tolerance)
+  :gap(Gap { first: @parcel, second: other.parcel, length })
+}
+
 pub fn Land.new(take plots: List<Plot>) -> Land {
   index = Index(plots.map(plot => plot.tract.bounds()))
   Land { plots, index }
@@ -26,9 +38,9 @@ pub fn Land.new(take plots: List<Plot>) -> Land {
 
 pub fn Land.area(self) -> TwiceArea { @plots.sum(plot => plot.tract.area()) }
 
-// The positions of the plots that may touch the tract, in order.
+// The positions of the plots that may touch the tract, or nearly, in order.
 pub fn Land.close_to(self, tract: Tract, tolerance: Tolerance) -> List<Size> {
-  @index.meeting(tract.bounds().grown(tolerance)).sorted()
+  @index.meeting(tract.bounds().grown(borders.reach(tolerance))).sorted()
 }
 
 // Each pair of its own plots that may touch, once.

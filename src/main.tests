@@ -62,3 +62,11 @@ test "a file that can't be used gives no report at all" with scenarios {
     expect run_command(usual) == refusal("roll: parcel 101 is listed twice")
   })
 }
+
+test "a wider tolerance finds the border on a coarse map" with scenarios {
+  with_tool(() => {
+    write_file("map", sample_map.replace("2352992.9412", "2352992.9"))
+    expect run_command(usual).stdout.contains("Parcels 201 and 103 just miss each other")
+    expect run_command("{usual} --tolerance 20").stdout.contains("joins B1 + B2")
+  })
+}

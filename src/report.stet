@@ -5,7 +5,7 @@ import ./blocks { Block, NewBlock }
 import ./county { Correction }
 import ./figures
 import ./grid { Unit }
-import ./land { Overlap }
+import ./land { Mismatch, Overlap }
 import ./review { Review, SentBack, Sheet }
 
 fn line(text: Str) -> Text { "{printf.replace_control_chars(text)}\n" }
@@ -29,6 +29,16 @@ fn describe_overlap(overlap: Overlap, unit: Unit) -> Text {
     "Two pieces of parcel {overlap.first} overlap near {place}."
   } else {
     "Parcels {overlap.first} and {overlap.second} overlap near {place}."
+  }
+}
+
+fn describe_mismatch(mismatch: Mismatch, unit: Unit) -> Text {
+  match mismatch {
+    :overlap(overlap) => describe_overlap(overlap, unit)
+    :gap(gap) => {
+      length = figures.length(gap.length, unit)
+      "Parcels {gap.first} and {gap.second} just miss each other along {length} (see --tolerance)."
+    }
   }
 }
 
@@ -69,13 +79,15 @@ fn summary(review: Review, unit: Unit) -> Text {
 
 // What may make a sheet's figures wrong.
 fn warnings(sheet: Sheet, review: Review, unit: Unit) -> List<Text> {
-  var notes = sheet.overlaps.map(overlap => {
-    "{describe_overlap(overlap, unit)} Frontage may be missed, or land counted twice."
+  var notes = sheet.mismatches.map(mismatch => {
+    "{describe_mismatch(mismatch, unit)} The figures above may be wrong."
   })
 
   for position in sheet.blocks.flat_map(block => block.absorbed) {
-    if not review.preserve.blocks[position].overlaps.is_empty() {
-      notes.push("{block_name(position)} has overlapping parcels, so its area may be wrong.")
+    if not review.preserve.blocks[position].mismatches.is_empty() {
+      notes.push(
+        "{block_name(position)} has parcels that overlap or just miss others, so its area may be wrong."
+      )
     }
   }
 
@@ -131,9 +143,9 @@ fn present_blocks(blocks: [Block], unit: Unit) -> Text {
 }
 
 fn protected_faults(review: Review, unit: Unit) -> List<Text> {
-  overlaps = Set.of(review.preserve.blocks.flat_map(block => block.overlaps)).keys()
+  mismatches = Set.of(review.preserve.blocks.flat_map(block => block.mismatches)).keys()
   review.left_out.map(correction => describe_correction(correction, unit))
-    + overlaps.map(overlap => describe_overlap(overlap, unit))
+    + mismatches.map(mismatch => describe_mismatch(mismatch, unit))
 }
 
 pub fn write(review: Review, unit: Unit) -> Text {

@@ -53,11 +53,21 @@ test "faults in protected land are listed once, and the sheet warns of them" {
   text = report_of(features, "1,protected,\n2,protected,\n3,protected,\n4,applicant,\n")
   expect text.count("Parcels 1 and 2 overlap") == 1
     and text.count("Parcel 3 isn't on the map.") == 1
-  expect text.contains("B2 has overlapping parcels")
+  expect text.contains("B2 has parcels that overlap")
     and text.contains("1 protected parcel is left out")
 }
 
 test "a name can't put escapes or lines in the report" {
   text = report_of([], "\"a\x1b[2J\nScore\",protected,\nb,applicant,\"c\x1b\nScore\"\n")
   expect not text.has(0x1b) and not text.contains("\nScore")
+}
+
+test "a narrow gap gives no frontage, but is pointed out" {
+  features = [feature("1", "0,0 99.95,0 99.95,100 0,100"), feature("2", east)]
+  text = report_of(features, "1,protected,\n2,applicant,\n")
+  expect text.contains("stands alone")
+    and text.contains("Parcels 2 and 1 just miss each other along 100.00 m")
+  expect report_of(features, "1,protected,\n2,protected,\n").count("just miss each other") == 1
+  expect report_of(features, "1,applicant,Oak\n2,applicant,Oak\n").count("just miss each other")
+    == 1
 }

@@ -4,7 +4,7 @@ import ./borders { Tolerance }
 import ./county { Correction, County }
 import ./frontage { Frontage }
 import ./grid { Micrometers, TwiceArea }
-import ./land { Land, Overlap }
+import ./land { Land, Mismatch }
 import ./roll { Application, Roll }
 
 pub data Neighbor { parcel: Text, block: Size, border: Micrometers }
@@ -15,7 +15,7 @@ pub data Sheet {
   frontage: Frontage,
   neighbors: List<Neighbor>,
   blocks: List<NewBlock>,
-  overlaps: List<Overlap>,  // These are the farm's own, with protected parcels.
+  mismatches: List<Mismatch>,  // These are between its own parcels, or with protected ones.
 }
 
 // It has no figures at all, so nothing can rank it by mistake.
@@ -52,10 +52,12 @@ fn neighbors_of(preserve: Preserve, links: [Link]) -> List<Neighbor> {
   neighbors.sorted_by(neighbor => -neighbor.border)
 }
 
-fn overlaps_of(farm: Land, protected: Land, tolerance: Tolerance) -> List<Overlap> {
-  farm.plots.flat_map(plot => {
-    protected.close_to(plot.tract, tolerance)
-      .filter_map(other => plot.overlap(protected.plots[other], tolerance))
+fn mismatches_of(farm: Land, protected: Land, tolerance: Tolerance) -> List<Mismatch> {
+  inner = farm.close_pairs(tolerance)
+    .filter_map(((a, b)) => farm.plots[a].mismatch(farm.plots[b], tolerance))
+  inner + farm.plots.flat_map(plot => {
+    nearby = protected.close_to(plot.tract, tolerance)
+    nearby.filter_map(other => plot.mismatch(protected.plots[other], tolerance))
   })
 }
 
@@ -68,7 +70,7 @@ fn assess(application: Application, farm: Land, preserve: Preserve, tolerance: T
     frontage: Frontage.of(farm, inner, outer),
     neighbors: neighbors_of(preserve, outer),
     blocks: preserve.blocks_with(farm, inner, outer),
-    overlaps: overlaps_of(farm, preserve.land, tolerance),
+    mismatches: mismatches_of(farm, preserve.land, tolerance),
   }
 }
 
@@ -97,6 +99,6 @@ pub fn Review.of(county: County, roll: Roll, tolerance: Tolerance) -> Review {
 pub fn Review.needs_corrections(self) -> Bool {
   not @sent_back.is_empty()
     or not @left_out.is_empty()
-    or @sheets.any(sheet => not sheet.overlaps.is_empty())
-    or @preserve.blocks.any(block => not block.overlaps.is_empty())
+    or @sheets.any(sheet => not sheet.mismatches.is_empty())
+    or @preserve.blocks.any(block => not block.mismatches.is_empty())
 }

@@ -39,7 +39,8 @@ test "an overlap with protected land is noted" {
     [feature("1", "0,0 11,0 11,10 0,10"), feature("2", east)],
     "1,protected,\n2,applicant,\n",
   )
-  expect review.sheets[0].overlaps.map(overlap => (overlap.first, overlap.second)) == [("2", "1")]
+  expect review.sheets[0].mismatches is [:overlap(overlap)]
+    and (overlap.first, overlap.second) == ("2", "1")
 }
 
 test "the best score is first, then the largest block, then the name" {
@@ -110,6 +111,6 @@ test "every sheet agrees with a count of cells" (owners: [Owner; 25]) {
     expect Set.of(sheet.neighbors.map(neighbor => neighbor.parcel))
       == Set.of(beside.filter(cell => owners[cell] == :protected).map(cell => "{cell}"))
     expect sheet.blocks.map(block => Int(block.area / square_meter)) == model_blocks(owners, farm)
-    expect sheet.overlaps.is_empty()
+    expect sheet.mismatches.is_empty()
   }
 }
