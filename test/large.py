@@ -1,0 +1,96 @@
+#!/usr/bin/env python3
+"""Runs the built program on large maps whose answers are known. Each map is turned at an angle, so that
+rounding moves its corners off their neighbors' lines. To try a larger county, give its width in parcels."""
+import math
+import os
+import random
+import re
+import subprocess
+import sys
+import time
+
+COS, SIN = math.cos(0.4), math.sin(0.4)
+
+
+def ring(kind, corners):
+    turned = [(500_000 + x * COS - y * SIN, 4_400_000 + x * SIN + y * COS) for x, y in corners + corners[:1]]
+    positions = " ".join(f"{x:.4f} {y:.4f}" for x, y in turned)
+    return f"<{kind}><LinearRing><posList>{positions}</posList></LinearRing></{kind}>"
+
+
+def box(left, bottom, width, height):
+    return [(left, bottom), (left + width, bottom), (left + width, bottom + height), (left, bottom + height)]
+
+
+def run(title, parcels):
+    """Takes (id, status, rings) for each parcel. Returns each farm's area, frontage and block."""
+    with open("map.gml", "w") as gml, open("roll.csv", "w") as roll:
+        gml.write('<FeatureCollection xmlns="http://www.opengis.net/gml">\n')
+        roll.write("parcel,status\n")
+        for name, status, (outer, *holes) in parcels:
+            rings = ring("exterior", outer) + "".join(ring("interior", hole) for hole in holes)
+            gml.write(f'<featureMember><Parcel fid="{name}"><Polygon>{rings}</Polygon></Parcel></featureMember>\n')
+            if status:
+                roll.write(f"{name},{status}\n")
+        gml.write("</FeatureCollection>\n")
+
+    start = time.monotonic()
+    command = [os.environ["PROGRAM"], "map.gml", "roll.csv", "--units", "meters"]
+    report = subprocess.run(command, check=True, stdout=subprocess.PIPE, text=True, timeout=300).stdout
+    print(f"{title}: {os.path.getsize('map.gml') >> 20} MB in {time.monotonic() - start:.1f} s")
+    rows = re.findall(r"^(\S+) +[\d.]+ +(\S+) ha +(\S+) m +(\S+) ha ", report, re.MULTILINE)
+    return {name: [float(figure.replace(",", "")) for figure in figures] for name, *figures in rows}
+
+
+def check(name, actual, expected, boundary, block_boundary):
+    """Rounding moves a line by up to 0.71 mm, and the report then rounds to 0.001 ha and 0.01 m."""
+    farm_slack, block_slack = (0.0005 + length * 0.00071 / 10_000 for length in (boundary, block_boundary))
+    for got, wanted, slack in zip(actual, expected, [farm_slack, 0.011, block_slack]):
+        assert abs(got - wanted) <= slack, f"{name}: expected {expected}, but got {actual}"
+
+
+def brick_county(size):
+    """Parcels of 200 m by 100 m, with each row set off by half a parcel."""
+    rng = random.Random(1)
+    cells = [(column, row) for row in range(size) for column in range(size)]
+    status = {cell: rng.choices(["protected", "applicant", None], [4, 1, 5])[0] for cell in cells}
+
+    def protected_beside(column, row):
+        lengths = {(column - 1, row): 100, (column + 1, row): 100}
+        lengths |= {(column - shift + row % 2, row + step): 100 for shift in (0, 1) for step in (-1, 1)}
+        return {cell: length for cell, length in lengths.items() if status.get(cell) == "protected"}
+
+    parcels = ((f"{c}-{r}", status[c, r], [box(200 * c + 100 * (r % 2), 100 * r, 200, 100)]) for c, r in cells)
+    sheets = run(f"{size * size} parcels", parcels)
+    applicants = [cell for cell in cells if status[cell] == "applicant"]
+    assert len(sheets) == len(applicants)
+    for cell in applicants:
+        block, waiting = {cell}, [cell]
+        while waiting:
+            found = protected_beside(*waiting.pop()).keys() - block
+            block |= found
+            waiting += found
+        expected = [2, sum(protected_beside(*cell).values()), 2 * len(block)]
+        check(cell, sheets["%d-%d" % cell], expected, 600, 600 * len(block))
+
+
+def long_border(count):
+    """Two parcels with many corners along their border, none of them the same."""
+    below = [(count, -100)] + [(x, 0) for x in range(count, -1, -1)] + [(0, -100)]
+    above = [(0, 100), (0, 0)] + [(x + 0.4, 0) for x in range(count)] + [(count, 0), (count, 100)]
+    sheets = run("a long border", [("below", "protected", [below]), ("above", "applicant", [above])])
+    check("above", sheets["above"], [count / 100, count, count / 50], 2 * count + 200, 4 * count + 400)
+
+
+def many_holes(size):
+    """A farm with protected land in each of its holes."""
+    holes = [box(20 * x + 5, 20 * y + 5, 10, 10) for x in range(size) for y in range(size)]
+    parcels = [(f"hole{n}", "protected", [hole]) for n, hole in enumerate(holes)]
+    sheets = run("many holes", parcels + [("farm", "applicant", [box(0, 0, 20 * size, 20 * size)] + holes)])
+    expected = [0.03 * len(holes), 40 * len(holes), 0.04 * len(holes)]
+    check("farm", sheets["farm"], expected, 80 * size + 40 * len(holes), 80 * size)
+
+
+brick_county(int(sys.argv[1]) if len(sys.argv) > 1 else 200)
+long_border(100_000)
+many_holes(60)
