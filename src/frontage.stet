@@ -29,13 +29,6 @@ proof fn count_run(spans: [Span], from: Int, to: Int, covered: Bool) {
   if from < to { count_run(spans, from, to - 1, covered) }
 }
 
-proof fn more_spans_cover_more(some_spans: [Span], all_spans: [Span], end: Int) {
-  require every span in some_spans { all_spans.has(span) }
-  claim count_covered(some_spans, end) <= count_covered(all_spans, end)
-
-  if end > 0 { more_spans_cover_more(some_spans, all_spans, end - 1) }
-}
-
 // How much of an edge the spans cover, with each part counted once.
 fn covered_length(spans: [Span], length: Size) -> Int {
   claim result == count_covered(spans, length)
@@ -65,7 +58,6 @@ pub type Frontage { pub readonly boundary: Micrometers, pub readonly protected: 
 
 fn Frontage.add_edge(edit self, length: Size, internal: [Span], bordered: [Span]) {
   both = copy internal + bordered
-  proof more_spans_cover_more(internal, both, length)
   hidden = covered_length(internal, length)
   @protected += covered_length(both, length) - hidden
   @boundary += length - hidden
