@@ -25,3 +25,21 @@ SPEC.md is a short brief, so these were decided without the owner.
 6. A farm's block is exactly the protected land that's connected to it by shared borders. No other
    applicant counts toward it.
 7. No part of a farm's boundary counts twice toward its frontage.
+
+## Other rules
+- Only the parcels on the roll are checked. Ids match exactly, apart from spaces around them.
+- A parcel that's on the roll twice, or has an unknown status, stops the run. So does a map that has
+  none of the roll's parcels, or has them in two coordinate systems.
+- Features with the same id are pieces of one parcel. All of their polygons count, and any points,
+  lines and heights are ignored.
+- Outlines are checked after rounding, and exactly. A ring may not touch itself or double back. A
+  hole may touch other rings at single points, unless that cuts the land apart.
+- If any parcel of an application is faulty or isn't on the map, the whole application is sent back,
+  with the first fault found in each such parcel.
+- A faulty or missing protected parcel is in no block, and every scored sheet warns of that.
+- A farm's boundary includes the rims of its holes, and leaves out the lines between its own parcels.
+- Overlapping land doesn't make two parcels neighbors, and counts twice in a block that has both.
+- A gap of up to 10 cm that costs a meter or more of border gets a warning, and isn't counted.
+- For a farm that would be in several blocks, the summary and the ranking use the largest. Farms
+  that tie on score and block are in order of name.
+- Blocks are numbered in the order of the roll, so a number may change when the roll does.
