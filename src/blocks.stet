@@ -1,7 +1,7 @@
 // Blocks of protected land, and the blocks that a farm would create if it were accepted.
-import graph
 import ./borders { Border, Tolerance }
 import ./grid { TwiceArea }
+import ./groups { Groups, Pair }
 import ./land { Land, Mismatch }
 
 // Its plots are connected by shared borders. `mismatches` are those of its plots with other
@@ -38,17 +38,13 @@ pub fn links_between(land: Land, other: Land, tolerance: Tolerance) -> List<Link
   links
 }
 
-fn connect(node_count: Size, pairs: [(Int, Int)]) -> graph.Components {
-  network = graph.Graph.from_edges(node_count, pairs) else panic("every pair is of two nodes")
-  network.connected_components()
-}
+fn Link.pair(self) -> Pair { Pair { first: @ours, second: @theirs } }
 
 // Blocks are in the order of their first plots.
 pub fn Preserve.new(take land: Land, tolerance: Tolerance) -> Preserve {
-  pairs: List<(Int, Int)> = links_within(land, tolerance).map(link => (link.ours, link.theirs))
-  groups = connect(land.plots.size, pairs)
-  block_of: List<Size> = groups.labels.map(label => Size(label))
-  var blocks = groups.to_lists().map(members => Block {
+  grouped = Groups.of(land.plots.size, links_within(land, tolerance).map(link => link.pair()))
+  block_of = grouped.group_of
+  var blocks = grouped.members.map(members => Block {
     parcels: Set.of(members.map(member => land.plots[member].parcel)).keys(),
     area: members.sum(member => land.plots[member].tract.area()),
     mismatches: [],
@@ -73,12 +69,13 @@ pub fn Preserve.blocks_with(self, farm: Land, inner: [Link], outer: [Link]) -> L
   // The farm's plots are the first nodes, and the blocks that it borders are the rest.
   own = farm.plots.size
   bordered = Set.of(outer.map(link => @block_of[link.theirs])).keys().sorted()
-  var pairs: List<(Int, Int)> = inner.map(link => (link.ours, link.theirs))
+  var pairs = inner.map(link => link.pair())
   for link in outer {
-    pairs.push((link.ours, own + bordered.partition_point(block => block < @block_of[link.theirs])))
+    position = bordered.partition_point(block => block < @block_of[link.theirs])
+    pairs.push(Pair { first: link.ours, second: own + position })
   }
 
-  created = connect(own + bordered.size, pairs).to_lists().map(nodes => {
+  created = Groups.of(own + bordered.size, pairs).members.map(nodes => {
     farm_area = nodes.filter(node => node < own).sum(node => farm.plots[node].tract.area())
     absorbed = nodes.filter(node => node >= own).map(node => bordered[node - own])
     NewBlock { area: farm_area + absorbed.sum(block => @blocks[block].area), absorbed }
