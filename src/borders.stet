@@ -1,4 +1,5 @@
 // Measures the border that two tracts share.
+import ./contacts
 import ./edges { Edge }
 import ./grid { Micrometers, Point }
 import ./tracts { Tract }
@@ -51,19 +52,13 @@ pub proof fn same_from_either_side(a: Edge, b: Edge, tolerance: Tolerance) {
   claim a.opposes(b) == b.opposes(a)
 }
 
-// Where two tracts meet at a corner, the tolerance lets a few millimeters of their edges seem to
-// run together.
-pub fn is_more_than_a_corner(line: Edge, tolerance: Tolerance) -> Bool {
-  max(line.width(), line.height()) >= 5 * tolerance
-}
-
 // A straight piece of a border, with the edge of each tract that it lies along.
 pub data Stretch { line: Edge, ours: Edge, theirs: Edge }
 
 pub type Border { pub readonly stretches: List<Stretch>, tolerance: Tolerance }
-  // A border is never just a corner. Some stretch of it has two ends that are well apart, and both
-  // lie on an edge of each tract.
-  claim any stretch in @stretches { is_more_than_a_corner(stretch.line, @tolerance) }
+  // A border is never just a corner. Some run of its stretches has two ends that are well apart,
+  // and every stretch lies on an edge of each tract.
+  claim contacts.has_long_run(@stretches.map(stretch => stretch.line), @tolerance)
   claim every stretch in @stretches { lies_along_both(stretch, @tolerance) }
 
 spec fn lies_along_both(stretch: Stretch, tolerance: Tolerance) -> Bool {
@@ -83,7 +78,8 @@ pub fn Border.between(tract: Tract, other: Tract, tolerance: Tolerance) -> Borde
     }
   }
 
-  if not stretches.any(stretch => is_more_than_a_corner(stretch.line, tolerance)) { return none }
+  lines = stretches.map(stretch => stretch.line)
+  if not contacts.is_more_than_a_corner(lines, tolerance) { return none }
   Border { stretches, tolerance }
 }
 

@@ -108,3 +108,73 @@ test "only a narrow gap is a missed border" {
   other = each("10.2,0 20,0 20,10 10.2,10", "10,0 20,0 20,10 10,10", "10,10 20,10 20,20")
   expect missed_length(tract(field), tract(other), 2) is none
 }
+
+// A straight line at any slope, whose every step is on the grid. So rounding plays no part.
+data Course { x: Int, y: Int }
+
+fn Course.random(edit rng: random.Rng) -> Course {
+  course = Course { x: rng.between(-4, 4), y: rng.between(-4, 4) }
+  if course == Course { x: 0, y: 0 } { Course { x: 1, y: 1 } } else { course }
+}
+
+fn Course.at(self, along: Int, aside: Int) -> Point {
+  Point { x: 500_000_000 + along * @x - aside * @y, y: 4_000_000_000 + along * @y + aside * @x }
+}
+
+// A rectangle with a side from step `from` to step `to` of the course, `aside` steps off it. That
+// side is drawn in edges of at most `longest` steps.
+fn Course.plot(
+  self,
+  from: Int,
+  to: Int,
+  aside: Int,
+  depth: Int,
+  longest: Int,
+  edit rng: random.Rng,
+) -> Tract {
+  var points: List<Point> = [@at(to, aside), @at(to, depth), @at(from, depth)], along = from
+  while along < to {
+    points.push(@at(along, aside))
+    along += rng.between(1, longest)
+  }
+
+  points.push(points[0])
+  Tract.of(Ring.of(points), [])
+}
+
+// From a fraction of the tolerance to many times it.
+fn random_edge_size(tolerance: Tolerance, edit rng: random.Rng) -> Int {
+  1 + tolerance * [1, 4, 16, 400][rng.below(4)] / 4
+}
+
+test "a contact of five tolerances is a border, however short its edges" (
+  seed: u32,
+  tolerance: Tolerance,
+) {
+  var rng = random.new(seed)
+  course = Course.random(edit rng)
+  (size, least) = (30 * tolerance, (5 * tolerance).ceil_div(max(course.x.abs(), course.y.abs())))
+  ours = course.plot(0, size, 0, -size, random_edge_size(tolerance, edit rng), edit rng)
+  for steps in [-1, 0, 1, least - 1, least, size] {
+    longest = random_edge_size(tolerance, edit rng)
+    theirs = course.plot(size - steps, 2 * size, 0, size, longest, edit rng)
+    expect (measure(ours, theirs, tolerance) is not none) == (steps >= least)
+  }
+}
+
+// A field whose west side is at `x`, with a corner every `step` meters along it.
+fn field_in_steps(x: F64, step: F64) -> Tract {
+  west = List.filled_by(40, i => " {x},{step * F64(40 - i)}").join("")
+  tract("{x},0 30,0 30,{step * 40.0}{west}")
+}
+
+test "a border that's drawn in short edges is found, and so is a gap along one" {
+  expect measure(tract(field), field_in_steps(10.0, 0.05), tolerance: 20) == 2 * meter
+  expect measure(tract(field), field_in_steps(10.0, 0.25), tolerance: 1000) == 10 * meter
+  expect missed_length(tract(field), field_in_steps(10.05, 0.25), 2) is not none
+}
+
+test "many corners don't add up to a border" {
+  teeth = List.filled_by(9, i => " 10,{i}.5 10,{i}.504 11,{i + 1}").join("")
+  expect shared(field, "20,9 20,0 11,0{teeth}") is none
+}

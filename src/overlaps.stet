@@ -1,5 +1,6 @@
 // Finds land that two tracts both claim. Overlaps that are within the tolerance don't count.
 import ./borders { Tolerance }
+import ./contacts
 import ./edges { Edge }
 import ./grid { Bounds, Point }
 import ./tracts { Tract }
@@ -17,7 +18,7 @@ fn find_intrusion(tract: Tract, other: Tract, tolerance: Tolerance) -> Point? {
       if crosses_clearly(ours, theirs, tolerance) { return ours.meeting_point(theirs) }
       if ours.opposes(theirs) { continue }
       line = borders.common_line(ours, theirs, tolerance) else continue
-      if borders.is_more_than_a_corner(line, tolerance) { return line.from }
+      if contacts.is_long(line.bounds(), tolerance) { return line.from }
     }
 
     probes = probes_along(ours, nearby, tolerance)
