@@ -51,6 +51,13 @@ pub fn Bounds.has(self, point: Point) -> Bool {
   @left <= point.x <= @right and @bottom <= point.y <= @top
 }
 
+pub spec fn covers(outer: Bounds, inner: Bounds) -> Bool {
+  outer.left <= inner.left
+    and inner.right <= outer.right
+    and outer.bottom <= inner.bottom
+    and inner.top <= outer.top
+}
+
 pub fn Bounds.joined(self, other: Bounds) -> Bounds {
   Bounds {
     left: min(@left, other.left),

@@ -1,8 +1,10 @@
 // A ring is one closed line of an outline: its outside, or a hole.
 import ./defects { Defect, Flaw }
 import ./edges { Edge }
-import ./grid { Bounds, Point, TwiceArea }
+import ./grid { Bounds, Point, TwiceArea, covers }
 import ./spatial { Index }
+
+part proofs/rings
 
 pub type Ring { pub readonly edges: List<Edge>, pub readonly signed_area: TwiceArea, index: Index }
   claim @signed_area == shoelace(@edges)
@@ -98,6 +100,8 @@ fn signed_area_of(edges: [Edge]) -> TwiceArea {
 }
 
 pub fn Ring.bounds(self) -> Bounds {
+  claim every edge in @edges { covers(result, edge.bounds()) }
+
   var bounds = @edges[0].bounds()
   for edge in @edges { bounds = bounds.joined(edge.bounds()) }
   bounds
@@ -105,7 +109,15 @@ pub fn Ring.bounds(self) -> Bounds {
 
 // The edges whose bounds meet the target.
 pub fn Ring.edges_near(self, target: Bounds) -> List<Edge> {
-  @index.meeting(target).map(i => @edges[i])
+  claim is_permutation(result, edges_meeting(@edges, target))
+
+  found = @index.meeting(target)
+  proof picks_the_same_edges(@edges, @index.items, found, target)
+  found.map(i => @edges[i])
+}
+
+pub spec fn edges_meeting(edges: [Edge], target: Bounds) -> List<Edge> {
+  edges.filter(edge => edge.bounds().meets(target))
 }
 
 pub type Side = inside | on_line | outside

@@ -1,5 +1,7 @@
 // Finds which of many rectangles meet a given one, without looking at them all.
-import ./grid { Bounds }
+import ./grid { Bounds, covers }
+
+part proofs/spatial
 
 data Entry { bounds: Bounds, position: Size }
 
@@ -8,20 +10,22 @@ type Node = leaf(List<Entry>) | branch(Bounds, Node, Node)
 
 const max_leaf_size = 8
 
-spec fn covers(outer: Bounds, inner: Bounds) -> Bool {
-  outer.left <= inner.left
-    and inner.right <= outer.right
-    and outer.bottom <= inner.bottom
-    and inner.top <= outer.top
+spec fn entries_in(node: Node) -> List<Entry> {
+  match node {
+    :leaf(entries) => entries
+    :branch(_, low, high) => entries_in(low) + entries_in(high)
+  }
 }
 
-// Whether a search can reach the entry.
-spec fn holds(node: Node, entry: Entry) -> Bool {
-  match node {
-    :leaf(entries) => entries.has(entry)
-    :branch(bounds, low, high) =>
-      covers(bounds, entry.bounds) and (holds(low, entry) or holds(high, entry))
-  }
+spec fn is_covered(node: Node) -> Bool {
+  :branch(bounds, low, high) = node else return true
+  is_covered(low)
+    and is_covered(high)
+    and every entry in entries_in(node) { covers(bounds, entry.bounds) }
+}
+
+spec fn positions_meeting(entries: [Entry], target: Bounds) -> List<Size> {
+  entries.filter(entry => entry.bounds.meets(target)).map(entry => entry.position)
 }
 
 fn bounds_of(entries: [Entry]) -> Bounds {
@@ -34,7 +38,7 @@ fn bounds_of(entries: [Entry]) -> Bounds {
 }
 
 fn build(take entries: List<Entry>) -> Node {
-  claim every entry: Entry { holds(result, entry) == (old entries).has(entry) }
+  claim is_covered(result) and is_permutation(entries_in(result), old entries)
 
   if entries.size <= max_leaf_size { return :leaf(entries) }
 
@@ -53,10 +57,8 @@ fn build(take entries: List<Entry>) -> Node {
 }
 
 fn search(node: Node, target: Bounds, edit found: List<Size>) {
-  claim every position in old found { found.has(position) }
-  claim every entry: Entry {
-    if holds(node, entry) and entry.bounds.meets(target) { found.has(entry.position) }
-  }
+  proved require is_covered(node)
+  claim found == old found + positions_meeting(entries_in(node), target)
 
   match node {
     :leaf(entries) => for entry in entries {
@@ -70,17 +72,37 @@ fn search(node: Node, target: Bounds, edit found: List<Size>) {
 }
 
 pub type Index { pub readonly items: List<Bounds>, root: Node }
-  claim every position, bounds in @items { holds(@root, Entry { bounds, position }) }
+  claim is_covered(@root) and is_permutation(entries_in(@root), numbered(@items))
+
+spec fn numbered(items: [Bounds]) -> List<Entry> {
+  claim result.size == items.size
+  claim if items.size <= 1 << 48 {
+    every at, entry in result { entry.position == at and entry.bounds == items[at] }
+  }
+
+  last = items.last() else return []
+  position = Size.of(items.size - 1) else 0
+  numbered(items[..items.size - 1]) + [Entry { bounds: last, position }]
+}
 
 pub fn Index.new(take items: List<Bounds>) -> Index {
   claim result.items == old items
 
-  root = build(List.filled_by(items.size, position => Entry { bounds: items[position], position }))
-  Index { items, root }
+  entries = List.filled_by(items.size, position => Entry { bounds: items[position], position })
+  prove entries == numbered(items)
+  Index { items, root: build(entries) }
+}
+
+// What a look at every item would find.
+pub spec fn scan(items: [Bounds], target: Bounds) -> List<Int> {
+  range_list(0, items.size).filter(at => items.get(at) is some(bounds) and bounds.meets(target))
 }
 
 // The positions of the items that meet the target, each once and in no particular order.
 pub fn Index.meeting(self, target: Bounds) -> List<Size> {
+  claim is_permutation(result, scan(@items, target))
+  claim every position in result { position < @items.size and @items[position].meets(target) }
+
   // A search never misses an item.
   claim every position, bounds in @items {
     if bounds.meets(target) { result.has(position) }
@@ -88,5 +110,6 @@ pub fn Index.meeting(self, target: Bounds) -> List<Size> {
 
   var found = List<Size>()
   search(@root, target, edit found)
+  proof finds_what_a_scan_does(@items, entries_in(@root), target)
   found
 }

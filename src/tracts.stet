@@ -2,13 +2,19 @@
 import graph
 import ./defects { Defect }
 import ./edges { Edge }
-import ./grid { Bounds, Point, TwiceArea }
-import ./rings { Ring, shoelace }
+import ./grid { Bounds, Point, TwiceArea, covers }
+import ./rings { Ring, edges_meeting, shoelace }
 import ./spatial { Index }
 
+part proofs/tracts
+
 // The first ring is the outer one, and the rest are holes.
-pub type Tract { pub readonly rings: List<Ring>, index: Index }
+pub type Tract { pub readonly rings: List<Ring>, index: Index, whole: Bounds }
   claim @rings.size >= 1 and @index.items.size == @rings.size
+  claim every at, ring in @rings {
+    every edge in ring.edges { covers(@index.items[at], edge.bounds()) }
+  }
+  claim every item in @index.items { covers(@whole, item) }
 
 // Rings may touch at single points, but a loop of such touches would fence off part of the land.
 // That also rules out a hole that crosses another ring at their corners, since it has to cross
@@ -71,7 +77,10 @@ pub fn Tract.of(take outer: Ring, take holes: List<Ring>) -> Tract {
   index = Index(rings.map(ring => ring.bounds()))
   check_contacts(rings, index)
   check_nesting(rings, index)
-  Tract { rings, index }
+
+  var whole = index.items[0]
+  for item in index.items { whole = whole.joined(item) }
+  Tract { rings, index, whole }
 }
 
 pub fn Tract.area(self) -> TwiceArea {
@@ -87,18 +96,76 @@ pub fn Tract.area(self) -> TwiceArea {
   area
 }
 
-pub fn Tract.bounds(self) -> Bounds { @index.items[0] }
+// Turns an edge of the ring at this position so that the tract's land is on its left.
+fn turned(edge: Edge, position: Int, ring: Ring) -> Edge {
+  if (position == 0) == (ring.signed_area > 0) { edge } else { edge.reversed() }
+}
+
+// Every edge of every ring, with the land on its left.
+pub spec fn Tract.outline(self) -> List<Edge> {
+  range_list(0, @rings.size).flat_map(position => turned_ring(@rings, position))
+}
+
+spec fn turned_ring(rings: [Ring], position: Int) -> List<Edge> {
+  at = Size.of(position) else return []
+  ring = rings.get(at) else return []
+  ring.edges.map(edge => turned(edge, at, ring))
+}
+
+pub fn Tract.bounds(self) -> Bounds {
+  claim every edge in @outline() { covers(result, edge.bounds()) }
+
+  @whole
+}
+
+fn Tract.ring_near(self, position: Size, target: Bounds) -> List<Edge> {
+  claim is_permutation(result, edges_meeting(turned_ring(@rings, position), target))
+
+  ring = @rings[position]
+  near = ring.edges_near(target)
+  proof turning_keeps_bounds(ring.edges, position, ring, target)
+  proof permutation_map(
+    near,
+    edges_meeting(ring.edges, target),
+    edge => turned(edge, position, ring),
+  )
+  near.map(edge => turned(edge, position, ring))
+}
 
 // The edges whose bounds meet the target, each turned so that the tract's land is on its left.
 pub fn Tract.edges_near(self, target: Bounds) -> List<Edge> {
-  @index.meeting(target).flat_map(position => {
-    ring = @rings[position]
-    has_land_on_left = (position == 0) == (ring.signed_area > 0)
-    ring.edges_near(target).map(edge => if has_land_on_left { edge } else { edge.reversed() })
-  })
+  // It finds each one, once.
+  claim is_permutation(result, edges_meeting(@outline(), target))
+
+  found = @index.meeting(target)
+  var near = List<Edge>()
+  for done, position in found {
+    invariant every edge: Edge {
+      near.count_of(edge) == found[..done].sum(at => copies_near(@rings, at, target, edge))
+    }
+
+    near.append(@ring_near(position, target))
+  }
+
+  prove every edge: Edge {
+    near.count_of(edge) == edges_meeting(@outline(), target).count_of(edge)
+  } by {
+    permutation_sum(
+      found,
+      spatial.scan(@index.items, target),
+      at => copies_near(@rings, at, target, edge),
+    )
+    other_rings_have_none(self, target, edge, @rings.size)
+  }
+
+  near
 }
 
-pub fn Tract.edges(self) -> List<Edge> { @edges_near(@bounds()) }
+pub fn Tract.edges(self) -> List<Edge> {
+  claim is_permutation(result, @outline())
+
+  @edges_near(@bounds())
+}
 
 // Whether the point is in the tract's land. One that's on the line of a hole counts.
 pub fn Tract.surrounds(self, point: Point) -> Bool { rings_around(@rings, @index, point) == [0] }
