@@ -17,13 +17,12 @@ pub spec fn are_connected(pairs: [Pair], a: Int, b: Int) -> Bool {
 }
 
 // Every pair of nodes in 0..count, for a claim to choose from.
-pub spec fn all_pairs(count: Int) -> List<Pair> {
+pub spec fn all_pairs(count: Size) -> List<Pair> {
   claim every pair: Pair {
     result.has(pair) == (0 <= pair.first < count and 0 <= pair.second < count)
   }
 
-  nodes = range_list(0, min(count, Int.max_value()))
-  nodes.flat_map(first => nodes.map(second => Pair { first, second }))
+  rows_of_pairs(count, count)
 }
 
 // Each node's parent is an earlier node of its group, except that the group's first is its own.
