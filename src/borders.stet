@@ -2,6 +2,7 @@
 import ./contacts
 import ./edges { Edge }
 import ./grid { Micrometers, Point }
+import ./spans { Span, covered_length }
 import ./tracts { Tract }
 
 // How many millimeters a corner may be from a line, and still be on it. It can't be zero, since
@@ -55,7 +56,11 @@ pub proof fn same_from_either_side(a: Edge, b: Edge, tolerance: Tolerance) {
 // A straight piece of a border, with the edge of each tract that it lies along.
 pub data Stretch { line: Edge, ours: Edge, theirs: Edge }
 
-pub type Border { pub readonly stretches: List<Stretch>, tolerance: Tolerance }
+pub type Border {
+  pub readonly stretches: List<Stretch>,
+  pub readonly length: Micrometers,
+  tolerance: Tolerance,
+}
   // A border is never just a corner. Some run of its stretches has two ends that are well apart,
   // and every stretch lies on an edge of each tract.
   claim contacts.has_long_run(@stretches.map(stretch => stretch.line), @tolerance)
@@ -66,24 +71,44 @@ spec fn lies_along_both(stretch: Stretch, tolerance: Tolerance) -> Bool {
     and lies_along(stretch.line, stretch.theirs, tolerance)
 }
 
-// Returns none unless the tracts are neighbors.
-pub fn Border.between(tract: Tract, other: Tract, tolerance: Tolerance) -> Border? {
-  var stretches = List<Stretch>()
-  for ours in tract.edges_near(other.bounds().grown(tolerance)) {
-    for theirs in other.edges_near(ours.bounds().grown(tolerance)) {
-      // Each edge has its land on its left, so the two sides of a border run opposite ways.
-      if ours.opposes(theirs) and common_line(ours, theirs, tolerance) is some(line) {
-        stretches.push(Stretch { line, ours, theirs })
-      }
-    }
-  }
-
-  lines = stretches.map(stretch => stretch.line)
-  if not contacts.is_more_than_a_corner(lines, tolerance) { return none }
-  Border { stretches, tolerance }
+// Each edge has its land on its left, so the two sides of a border run opposite ways.
+fn shared_line(ours: Edge, theirs: Edge, tolerance: Tolerance) -> Edge? {
+  if ours.opposes(theirs) { common_line(ours, theirs, tolerance) } else { none }
 }
 
-pub fn Border.length(self) -> Micrometers { @stretches.sum(stretch => stretch.line.length()) }
+fn stretches_along(ours: Edge, other: Tract, tolerance: Tolerance) -> List<Stretch> {
+  other.edges_near(ours.bounds().grown(tolerance)).filter_map(theirs => {
+    Stretch { line: try shared_line(ours, theirs, tolerance), ours, theirs }
+  })
+}
+
+// Returns the stretches, and how much of the tract's own outline is beside them. Their lines aren't
+// just added up, since they slant across any gap, and overlap where a border winds tightly.
+fn trace_side(tract: Tract, other: Tract, tolerance: Tolerance) -> (List<Stretch>, Micrometers) {
+  var stretches = List<Stretch>(), length: Micrometers = 0
+  for ours in tract.edges_near(other.bounds().grown(tolerance)) {
+    found = stretches_along(ours, other, tolerance)
+    if found.is_empty() { continue }
+    length += covered_length(
+      found.map(stretch => Span.along(ours, stretch.line)),
+      Size(ours.length()),
+    )
+    stretches.append(found)
+  }
+
+  (stretches, length)
+}
+
+// Returns none unless the tracts are neighbors. If the two sides of a border aren't drawn quite
+// alike, its length is that of the shorter.
+pub fn Border.between(tract: Tract, other: Tract, tolerance: Tolerance) -> Border? {
+  (stretches, our_side) = trace_side(tract, other, tolerance)
+  lines = stretches.map(stretch => stretch.line)
+  if not contacts.is_more_than_a_corner(lines, tolerance) { return none }
+
+  (_, their_side) = trace_side(other, tract, tolerance)
+  Border { stretches, length: min(our_side, their_side), tolerance }
+}
 
 // No real strip of land is this narrow, in millimeters.
 const narrow_gap = 100
@@ -95,7 +120,7 @@ pub fn reach(tolerance: Tolerance) -> Tolerance { max(tolerance, narrow_gap) }
 // sharing. That usually means that the map is coarser than the tolerance.
 pub fn missed_length(tract: Tract, other: Tract, tolerance: Tolerance) -> Micrometers? {
   possible = try Border.between(tract, other, reach(tolerance))
-  counted = Border.between(tract, other, tolerance).map(border => border.length()) else 0
-  missed = possible.length() - counted
+  counted = Border.between(tract, other, tolerance).map(border => border.length) else 0
+  missed = possible.length - counted
   if missed >= 1_000_000 { missed } else { none }
 }

@@ -7,8 +7,8 @@ const meter = 1_000_000
 
 // Measures from both sides, which have to agree.
 fn measure(a: Tract, b: Tract, tolerance: Tolerance = default_tolerance) -> Micrometers? {
-  length = Border.between(a, b, tolerance).map(border => border.length())
-  expect Border.between(b, a, tolerance).map(border => border.length()) == length
+  length = Border.between(a, b, tolerance).map(border => border.length)
+  expect Border.between(b, a, tolerance).map(border => border.length) == length
   length
 }
 
@@ -103,8 +103,7 @@ test "at any angle, rectangles share what they did before they were rounded" (se
 }
 
 test "only a narrow gap is a missed border" {
-  // The line runs from one tract's corner to the other's, so it slants across the gap.
-  expect missed_length(tract(field), tract("10.1,0 20,0 20,10 10.1,10"), 2) == 10_000_500
+  expect missed_length(tract(field), tract("10.1,0 20,0 20,10 10.1,10"), 2) == 10 * meter
   other = each("10.2,0 20,0 20,10 10.2,10", "10,0 20,0 20,10 10,10", "10,10 20,10 20,20")
   expect missed_length(tract(field), tract(other), 2) is none
 }
@@ -177,4 +176,15 @@ test "a border that's drawn in short edges is found, and so is a gap along one" 
 test "many corners don't add up to a border" {
   teeth = List.filled_by(9, i => " 10,{i}.5 10,{i}.504 11,{i + 1}").join("")
   expect shared(field, "20,9 20,0 11,0{teeth}") is none
+}
+
+test "a gap isn't measured as part of a border" {
+  expect measure(field_in_steps(10.9, 0.25), tract("10,0 10,5 10,10 0,10 0,0"), tolerance: 1000)
+    == 10 * meter
+}
+
+test "a border that winds within the tolerance counts once" {
+  winding = List.filled_by(21, i => " {10.0 + 0.4 * F64(i % 2)},{0.3 * F64(i)}").join("")
+  tolerance = each(2, 100, 600, 1000)
+  expect measure(tract("0,6 0,0{winding}"), tract("20,6 20,0{winding}"), tolerance) == 10 * meter
 }

@@ -3,53 +3,9 @@
 // edge.
 import ./blocks { Link }
 import ./edges { Edge }
-import ./grid { Micrometers, Point }
+import ./grid { Micrometers }
 import ./land { Land }
-
-// A part of an edge, in micrometers from its start.
-data Span { from: Size, to: Size }
-
-spec fn is_covered(spans: [Span], at: Int) -> Bool {
-  any span in spans { span.from <= at < span.to }
-}
-
-// How many of the micrometers before `end` are in at least one span.
-spec fn count_covered(spans: [Span], end: Int) -> Int {
-  claim 0 <= result <= max(end, 0)
-
-  if end <= 0 { return 0 }
-  count_covered(spans, end - 1) + if is_covered(spans, end - 1) { 1 } else { 0 }
-}
-
-proof fn count_run(spans: [Span], from: Int, to: Int, covered: Bool) {
-  require 0 <= from <= to, every at in from..to { is_covered(spans, at) == covered }
-  claim count_covered(spans, to) == count_covered(spans, from) + if covered { to - from } else { 0 }
-  decreases to - from
-
-  if from < to { count_run(spans, from, to - 1, covered) }
-}
-
-// How much of an edge the spans cover, with each part counted once.
-fn covered_length(spans: [Span], length: Size) -> Int {
-  claim result == count_covered(spans, length)
-
-  ordered = spans.sorted_by(span => span.from)
-  var total = 0, reached = 0
-  for done, span in ordered {
-    invariant 0 <= reached <= length and total == count_covered(spans, reached)
-    invariant every earlier in ordered[..done] { min(earlier.to, length) <= reached }
-
-    from = max(min(span.from, length), reached)
-    to = max(min(span.to, length), from)
-    proof count_run(spans, reached, from, false)
-    proof count_run(spans, from, to, true)
-    total += to - from
-    reached = to
-  }
-
-  proof count_run(spans, reached, length, false)
-  total
-}
+import ./spans { Span, covered_length }
 
 // `boundary` leaves out the borders between the farm's own plots.
 pub type Frontage { pub readonly boundary: Micrometers, pub readonly protected: Micrometers }
@@ -63,17 +19,8 @@ fn Frontage.add_edge(edit self, length: Size, internal: [Span], bordered: [Span]
   @boundary += length - hidden
 }
 
-// How far along the edge the point is. The tolerance may put it just past an end, which counts as
-// that end.
-fn offset_along(edge: Edge, point: Point) -> Size {
-  whole = edge.dot(edge)
-  part = edge.dot(Edge { from: edge.from, to: point }).clamp(0, whole)
-  Size(edge.length() * part / whole)
-}
-
-fn mark(edit spans: Map<Edge, List<Span>>, edge: Edge, line: Edge) {
-  (first, second) = (offset_along(edge, line.from), offset_along(edge, line.to))
-  spans.get_or_insert(edge, []).push(Span { from: min(first, second), to: max(first, second) })
+fn mark(edit marks: Map<Edge, List<Span>>, edge: Edge, line: Edge) {
+  marks.get_or_insert(edge, []).push(Span.along(edge, line))
 }
 
 // `inner` are the links between the farm's plots, and `outer` are their links to protected ones.

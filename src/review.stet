@@ -45,7 +45,7 @@ fn neighbors_of(preserve: Preserve, links: [Link]) -> List<Neighbor> {
   var lengths = Map<(Text, Size), Micrometers>()
   for link in links {
     key = (preserve.land.plots[link.theirs].parcel, preserve.block_of[link.theirs])
-    lengths.get_or_insert(key, 0) += link.border.length()
+    lengths.get_or_insert(key, 0) += link.border.length
   }
 
   neighbors = lengths.map((key, border) => Neighbor { parcel: key.0, block: key.1, border })

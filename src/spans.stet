@@ -1,0 +1,62 @@
+// Marks off parts of an edge, and measures them so that no part counts twice.
+import ./edges { Edge }
+import ./grid { Point }
+
+// A part of an edge, in micrometers from its start.
+pub data Span { from: Size, to: Size }
+
+pub spec fn is_covered(spans: [Span], at: Int) -> Bool {
+  any span in spans { span.from <= at < span.to }
+}
+
+// How many of the micrometers before `end` are in at least one span.
+pub spec fn count_covered(spans: [Span], end: Int) -> Int {
+  claim 0 <= result <= max(end, 0)
+
+  if end <= 0 { return 0 }
+  count_covered(spans, end - 1) + if is_covered(spans, end - 1) { 1 } else { 0 }
+}
+
+proof fn count_run(spans: [Span], from: Int, to: Int, covered: Bool) {
+  require 0 <= from <= to, every at in from..to { is_covered(spans, at) == covered }
+  claim count_covered(spans, to) == count_covered(spans, from) + if covered { to - from } else { 0 }
+  decreases to - from
+
+  if from < to { count_run(spans, from, to - 1, covered) }
+}
+
+// How much of an edge the spans cover, with each part counted once.
+pub fn covered_length(spans: [Span], length: Size) -> Int {
+  claim result == count_covered(spans, length)
+
+  ordered = spans.sorted_by(span => span.from)
+  var total = 0, reached = 0
+  for done, span in ordered {
+    invariant 0 <= reached <= length and total == count_covered(spans, reached)
+    invariant every earlier in ordered[..done] { min(earlier.to, length) <= reached }
+
+    from = max(min(span.from, length), reached)
+    to = max(min(span.to, length), from)
+    proof count_run(spans, reached, from, false)
+    proof count_run(spans, from, to, true)
+    total += to - from
+    reached = to
+  }
+
+  proof count_run(spans, reached, length, false)
+  total
+}
+
+// How far along the edge the point is. The tolerance may put it just past an end, which counts as
+// that end.
+fn offset_along(edge: Edge, point: Point) -> Size {
+  whole = edge.dot(edge)
+  part = edge.dot(Edge { from: edge.from, to: point }).clamp(0, whole)
+  Size(edge.length() * part / whole)
+}
+
+// The part of the edge that's beside the line.
+pub fn Span.along(edge: Edge, line: Edge) -> Span {
+  (first, second) = (offset_along(edge, line.from), offset_along(edge, line.to))
+  Span { from: min(first, second), to: max(first, second) }
+}
