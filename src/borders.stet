@@ -11,17 +11,31 @@ pub type Tolerance = Int where 1 <= it <= 1000
 
 pub const default_tolerance = 2
 
-// Orders points from left to right, or from bottom to top.
-fn comes_before(a: Point, b: Point, is_level: Bool) -> Bool {
-  if is_level {
-    a.x < b.x or (a.x == b.x and a.y < b.y)
+// The direction in which two edges run, taken together. It never points left or straight down.
+data Heading { across: Int, up: Int }
+
+fn Heading.of(a: Edge, b: Edge) -> Heading {
+  alike = if a.opposes(b) { b.reversed() } else { b }
+  across = a.to.x - a.from.x + alike.to.x - alike.from.x
+  up = a.to.y - a.from.y + alike.to.y - alike.from.y
+  if across < 0 or (across == 0 and up < 0) {
+    Heading { across: -across, up: -up }
   } else {
-    a.y < b.y or (a.y == b.y and a.x < b.x)
+    Heading { across, up }
   }
 }
 
-fn in_order(edge: Edge, is_level: Bool) -> Edge {
-  if comes_before(edge.to, edge.from, is_level) { edge.reversed() } else { edge }
+fn Heading.progress(self, point: Point) -> i128 { i128(@across) * point.x + i128(@up) * point.y }
+
+// Orders points along the heading. To order them by x or y alone would misplace two corners that
+// face each other across a slanted gap.
+fn comes_before(a: Point, b: Point, heading: Heading) -> Bool {
+  (first, second) = (heading.progress(a), heading.progress(b))
+  first < second or (first == second and (a.x < b.x or (a.x == b.x and a.y < b.y)))
+}
+
+fn in_order(edge: Edge, heading: Heading) -> Edge {
+  if comes_before(edge.to, edge.from, heading) { edge.reversed() } else { edge }
 }
 
 // Whether the line starts and ends on the edge.
@@ -36,14 +50,14 @@ pub fn common_line(a: Edge, b: Edge, tolerance: Tolerance) -> Edge? {
     lies_along(line, a, tolerance) and lies_along(line, b, tolerance)
   }
 
-  is_level = a.width() + b.width() >= a.height() + b.height()
-  (first, second) = (in_order(a, is_level), in_order(b, is_level))
+  heading = Heading.of(a, b)
+  (first, second) = (in_order(a, heading), in_order(b, heading))
   line = Edge {
-    from: if comes_before(first.from, second.from, is_level) { second.from } else { first.from },
-    to: if comes_before(first.to, second.to, is_level) { first.to } else { second.to },
+    from: if comes_before(first.from, second.from, heading) { second.from } else { first.from },
+    to: if comes_before(first.to, second.to, heading) { first.to } else { second.to },
   }
 
-  if not comes_before(line.from, line.to, is_level) { return none }
+  if not comes_before(line.from, line.to, heading) { return none }
   if lies_along(line, a, tolerance) and lies_along(line, b, tolerance) { line } else { none }
 }
 

@@ -178,6 +178,27 @@ test "many corners don't add up to a border" {
   expect shared(field, "20,9 20,0 11,0{teeth}") is none
 }
 
+test "a border counts in full and no more, across any gap within the tolerance" (
+  seed: u32,
+  tolerance: Tolerance,
+) {
+  var rng = random.new(seed)
+  course = Course.random(edit rng)
+  step = F64(course.x * course.x + course.y * course.y).sqrt()
+  widest = (F64(tolerance) / step).floor().to_int() else panic("it's small")
+  size = 30 * tolerance
+  ours = course.plot(0, size, 0, -size, random_edge_size(tolerance, edit rng), edit rng)
+  for gap in [0, rng.between(-widest, widest), widest] {
+    (from, to) = (rng.between(-size, size / 3), rng.between(2 * size / 3, 2 * size))
+    theirs = course.plot(from, to, gap, size, random_edge_size(tolerance, edit rng), edit rng)
+    length = measure(ours, theirs, tolerance) else panic("they share a third of a side at least")
+
+    // Each edge's share is rounded to the micrometer.
+    exact = 1000.0 * step * F64(min(to, size) - max(from, 0))
+    expect (F64(Int(length)) - exact).abs() <= F64(max(ours.edges().size, theirs.edges().size))
+  }
+}
+
 test "a gap isn't measured as part of a border" {
   expect measure(field_in_steps(10.9, 0.25), tract("10,0 10,5 10,10 0,10 0,0"), tolerance: 1000)
     == 10 * meter
@@ -187,4 +208,12 @@ test "a border that winds within the tolerance counts once" {
   winding = List.filled_by(21, i => " {10.0 + 0.4 * F64(i % 2)},{0.3 * F64(i)}").join("")
   tolerance = each(2, 100, 600, 1000)
   expect measure(tract("0,6 0,0{winding}"), tract("20,6 20,0{winding}"), tolerance) == 10 * meter
+}
+
+// The corner that's further right is 19 mm from the other's line, but just short of where it
+// starts.
+test "a slanted border isn't lost where its corners nearly coincide" {
+  (ours, theirs) = (tract("0,0 10,10 0,10"), tract("0.001,-0.026 10,-0.026 10,9.973"))
+  length = measure(ours, theirs, tolerance: 20) else panic("no border")
+  expect (length - 14_123_044).abs() <= 2
 }
