@@ -87,7 +87,10 @@ fn surveyed(box: grid.Bounds, edit rng: random.Rng) -> List<(F64, F64)> {
   corners
 }
 
-test "at any angle, rectangles share what they did before they were rounded" (seed: u32) {
+test "at any angle, rectangles share what they did before they were rounded" (
+  seed: u32,
+  tolerance: Tolerance,
+) {
   var rng = random.new(seed)
   angle = rng.float() * 6.3
   ours = turned(surveyed(grid.Bounds { left: 0, bottom: 0, right: 2, top: 3 }, edit rng), angle)
@@ -95,11 +98,39 @@ test "at any angle, rectangles share what they did before they were rounded" (se
     theirs =
       turned(surveyed(grid.Bounds { left: 2, bottom, right: 3, top: bottom + 2 }, edit rng), angle)
     expected = (min(3, bottom + 2) - max(0, bottom)) * 100 * meter
-    match measure(ours, theirs) {
+    match measure(ours, theirs, tolerance) {
       some(length) => expect expected > 0 and (length - expected).abs() <= 3000
       none => expect expected <= 0
     }
   }
+}
+
+// The corners of a line along the x axis, one to ten centimeters apart.
+fn close_corners(from: F64, to: F64, edit rng: random.Rng) -> List<(F64, F64)> {
+  var corners = List<(F64, F64)>(), x = from
+  while x < to - 0.01 {
+    corners.push((x, 0.0))
+    x += 0.01 + 0.09 * rng.float()
+  }
+
+  corners + [(to, 0.0)]
+}
+
+test "rounding doesn't lose a border of short edges, or make one of a corner" (
+  seed: u32,
+  tolerance: Tolerance,
+) {
+  var rng = random.new(seed)
+  angle = rng.float() * 6.3
+  ours = turned(close_corners(0.0, 10.0, edit rng) + [(10.0, -9.0), (0.0, -9.0)], angle)
+  beside = turned(close_corners(2.0, 12.0, edit rng) + [(12.0, 9.0), (2.0, 9.0)], angle)
+  beyond = turned(close_corners(10.0, 12.0, edit rng) + [(12.0, 9.0), (10.0, 9.0)], angle)
+  length = measure(ours, beside, tolerance) else panic("they share 8 m")
+  expect measure(ours, beyond, tolerance) is none
+
+  // Past the border's end, a short edge may be wholly within the tolerance of the other's side, and
+  // so on it. That's measured across and up, so on a slant it reaches 1.415 times as far.
+  expect -3000 <= length - 8 * meter <= 3000 + 1415 * tolerance
 }
 
 test "only a narrow gap is a missed border" {
