@@ -2,7 +2,7 @@
 import ./borders { Tolerance }
 import ./contacts
 import ./edges { Edge }
-import ./grid { Bounds, Point }
+import ./grid { Bounds, Coordinate, Point }
 import ./tracts { Tract }
 
 // Returns a point at which the tracts overlap, if they do.
@@ -19,6 +19,12 @@ fn find_intrusion(tract: Tract, other: Tract, tolerance: Tolerance) -> Point? {
       if ours.opposes(theirs) { continue }
       line = borders.common_line(ours, theirs, tolerance) else continue
       if contacts.is_long(line.bounds(), tolerance) { return line.from }
+
+      // A short line may be only a corner, so look for land that both have beside it.
+      probe = probe_beside(ours, tolerance) else continue
+      if is_well_inside(probe, tract, tolerance) and is_well_inside(probe, other, tolerance) {
+        return probe
+      }
     }
 
     probes = probes_along(ours, nearby, tolerance)
@@ -52,6 +58,15 @@ fn probes_along(edge: Edge, nearby: [Edge], tolerance: Tolerance) -> List<Point>
   }
 
   probes
+}
+
+// A point on the land's side of the edge, and clear of it. It's none if that's off the grid.
+fn probe_beside(edge: Edge, tolerance: Tolerance) -> Point? {
+  (distance, size) = (3 * (tolerance + 1), max(edge.width(), edge.height()))
+  Point {
+    x: try Coordinate.of(edge.from.x - (edge.to.y - edge.from.y) * distance / size),
+    y: try Coordinate.of(edge.from.y + (edge.to.x - edge.from.x) * distance / size),
+  }
 }
 
 fn is_well_inside(point: Point, tract: Tract, tolerance: Tolerance) -> Bool {

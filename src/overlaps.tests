@@ -1,3 +1,4 @@
+import math
 import ./shapes { tract }
 
 const field = "0,0 10,0 10,10 0,10"
@@ -49,4 +50,23 @@ test "triangles overlap unless a line separates them" (pairs: List<([Cell; 3], [
     expect (find(a, b, borders.default_tolerance) is none)
       == (has_separating_edge(a, b) or has_separating_edge(b, a))
   }
+}
+
+// A regular polygon with 120 sides, each `side` meters long.
+fn round_field(side: F64) -> Text {
+  radius = side * 120.0 / math.tau
+  corners = List.filled_by(120, i => {
+    angle = F64(i) * math.tau / 120.0
+    "{(radius * angle.cos()).to_fixed(3)},{(radius * angle.sin()).to_fixed(3)}"
+  })
+
+  corners.join(" ")
+}
+
+test "a tract that's drawn in short edges overlaps its copy, but not the land around it" (
+  tolerance: Tolerance,
+) {
+  outline = round_field(F64(tolerance) * each(0.002, 0.004))
+  expect find(tract(outline), tract(outline), tolerance) is not none
+  expect find(tract(outline), tract("-99,-99 99,-99 99,99 -99,99 / {outline}"), tolerance) is none
 }
