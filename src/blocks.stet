@@ -20,7 +20,8 @@ pub data Link { ours: Size, theirs: Size, border: Border }
 
 // The borders between one land's own plots, each once.
 pub fn links_within(land: Land, tolerance: Tolerance) -> List<Link> {
-  land.close_pairs(tolerance).filter_map(((ours, theirs)) => {
+  land.close_pairs(tolerance).filter_map(pair => {
+    (ours, theirs) = (pair.first, pair.second)
     border = try Border.between(land.plots[ours].tract, land.plots[theirs].tract, tolerance)
     Link { ours, theirs, border }
   })
@@ -42,7 +43,12 @@ fn Link.pair(self) -> Pair { Pair { first: @ours, second: @theirs } }
 
 // Blocks are in the order of their first plots.
 pub fn Preserve.new(take land: Land, tolerance: Tolerance) -> Preserve {
-  grouped = Groups.of(land.plots.size, links_within(land, tolerance).map(link => link.pair()))
+  close = land.close_pairs(tolerance)
+  joined = close.filter(pair => {
+    borders.have_a_border(land.plots[pair.first].tract, land.plots[pair.second].tract, tolerance)
+  })
+
+  grouped = Groups.of(land.plots.size, joined)
   block_of = grouped.group_of
   var blocks = grouped.members.map(members => Block {
     parcels: Set.of(members.map(member => land.plots[member].parcel)).keys(),
@@ -50,7 +56,8 @@ pub fn Preserve.new(take land: Land, tolerance: Tolerance) -> Preserve {
     mismatches: [],
   })
 
-  for (first, second) in land.close_pairs(tolerance) {
+  for pair in close {
+    (first, second) = (pair.first, pair.second)
     mismatch = land.plots[first].mismatch(land.plots[second], tolerance) else continue
     blocks[block_of[first]].mismatches.push(mismatch)
     if block_of[second] != block_of[first] { blocks[block_of[second]].mismatches.push(mismatch) }

@@ -80,7 +80,7 @@ pub type Border {
   claim contacts.has_long_run(@stretches.map(stretch => stretch.line), @tolerance)
   claim every stretch in @stretches { lies_along_both(stretch, @tolerance) }
 
-spec fn lies_along_both(stretch: Stretch, tolerance: Tolerance) -> Bool {
+fn lies_along_both(stretch: Stretch, tolerance: Tolerance) -> Bool {
   lies_along(stretch.line, stretch.ours, tolerance)
     and lies_along(stretch.line, stretch.theirs, tolerance)
 }
@@ -96,32 +96,44 @@ fn stretches_along(ours: Edge, other: Tract, tolerance: Tolerance) -> List<Stret
   })
 }
 
-// Returns the stretches, and how much of the tract's own outline is beside them. Their lines aren't
-// just added up, since they slant across any gap, and overlap where a border winds tightly.
-fn trace_side(tract: Tract, other: Tract, tolerance: Tolerance) -> (List<Stretch>, Micrometers) {
-  var stretches = List<Stretch>(), length: Micrometers = 0
+fn stretches_between(tract: Tract, other: Tract, tolerance: Tolerance) -> List<Stretch> {
+  near = tract.edges_near(other.bounds().grown(tolerance))
+  near.flat_map(ours => stretches_along(ours, other, tolerance))
+}
+
+fn make_a_border(stretches: [Stretch], tolerance: Tolerance) -> Bool {
+  contacts.is_more_than_a_corner(stretches.map(stretch => stretch.line), tolerance)
+}
+
+// This is quicker than measuring the border.
+pub fn have_a_border(tract: Tract, other: Tract, tolerance: Tolerance) -> Bool {
+  make_a_border(stretches_between(tract, other, tolerance), tolerance)
+}
+
+fn measure_edge(ours: Edge, other: Tract, tolerance: Tolerance) -> Int {
+  beside = stretches_along(ours, other, tolerance).map(stretch => Span.along(ours, stretch.line))
+  covered_length(beside, Size(ours.length()))
+}
+
+// How much of the tract's own outline is beside the other. The stretches' lines aren't just added
+// up, since they slant across any gap, and overlap where a border winds tightly.
+fn measure_side(tract: Tract, other: Tract, tolerance: Tolerance) -> Micrometers {
+  var length: Micrometers = 0
   for ours in tract.edges_near(other.bounds().grown(tolerance)) {
-    found = stretches_along(ours, other, tolerance)
-    if found.is_empty() { continue }
-    length += covered_length(
-      found.map(stretch => Span.along(ours, stretch.line)),
-      Size(ours.length()),
-    )
-    stretches.append(found)
+    length += measure_edge(ours, other, tolerance)
   }
 
-  (stretches, length)
+  length
 }
 
 // Returns none unless the tracts are neighbors. If the two sides of a border aren't drawn quite
 // alike, its length is that of the shorter.
 pub fn Border.between(tract: Tract, other: Tract, tolerance: Tolerance) -> Border? {
-  (stretches, our_side) = trace_side(tract, other, tolerance)
-  lines = stretches.map(stretch => stretch.line)
-  if not contacts.is_more_than_a_corner(lines, tolerance) { return none }
+  stretches = stretches_between(tract, other, tolerance)
+  if not make_a_border(stretches, tolerance) { return none }
 
-  (_, their_side) = trace_side(other, tract, tolerance)
-  Border { stretches, length: min(our_side, their_side), tolerance }
+  length = min(measure_side(tract, other, tolerance), measure_side(other, tract, tolerance))
+  Border { stretches, length, tolerance }
 }
 
 // No real strip of land is this narrow, in millimeters.
@@ -133,6 +145,10 @@ pub fn reach(tolerance: Tolerance) -> Tolerance { max(tolerance, narrow_gap) }
 // The length of border, if it's a meter or more, that only a narrow gap keeps two tracts from
 // sharing. That usually means that the map is coarser than the tolerance.
 pub fn missed_length(tract: Tract, other: Tract, tolerance: Tolerance) -> Micrometers? {
+  // Most borders have no gap, and needn't be measured.
+  stretches = stretches_between(tract, other, reach(tolerance))
+  if stretches.all(stretch => lies_along_both(stretch, tolerance)) { return none }
+
   possible = try Border.between(tract, other, reach(tolerance))
   counted = Border.between(tract, other, tolerance).map(border => border.length) else 0
   missed = possible.length - counted

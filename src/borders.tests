@@ -9,6 +9,7 @@ const meter = 1_000_000
 fn measure(a: Tract, b: Tract, tolerance: Tolerance = default_tolerance) -> Micrometers? {
   length = Border.between(a, b, tolerance).map(border => border.length)
   expect Border.between(b, a, tolerance).map(border => border.length) == length
+  expect have_a_border(a, b, tolerance) == (length is not none)
   length
 }
 

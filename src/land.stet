@@ -1,6 +1,7 @@
 // A set of tracts, each with the id of its parcel, that can be searched by place.
 import ./borders { Tolerance }
 import ./grid { Micrometers, Point, TwiceArea }
+import ./groups { Pair }
 import ./overlaps
 import ./spatial { Index }
 import ./tracts { Tract }
@@ -44,11 +45,11 @@ pub fn Land.close_to(self, tract: Tract, tolerance: Tolerance) -> List<Size> {
 }
 
 // Each pair of its own plots that may touch, once.
-pub fn Land.close_pairs(self, tolerance: Tolerance) -> List<(Size, Size)> {
-  var pairs = List<(Size, Size)>()
+pub fn Land.close_pairs(self, tolerance: Tolerance) -> List<Pair> {
+  var pairs = List<Pair>()
   for first, plot in @plots {
     for second in @close_to(plot.tract, tolerance) {
-      if first < second { pairs.push((first, second)) }
+      if first < second { pairs.push(Pair { first, second }) }
     }
   }
 
@@ -56,8 +57,10 @@ pub fn Land.close_pairs(self, tolerance: Tolerance) -> List<(Size, Size)> {
 }
 
 pub fn Land.first_overlap(self, tolerance: Tolerance) -> Overlap? {
-  for (first, second) in @close_pairs(tolerance) {
-    if @plots[first].overlap(@plots[second], tolerance) is some(overlap) { return overlap }
+  for pair in @close_pairs(tolerance) {
+    if @plots[pair.first].overlap(@plots[pair.second], tolerance) is some(overlap) {
+      return overlap
+    }
   }
 
   none

@@ -54,7 +54,7 @@ fn neighbors_of(preserve: Preserve, links: [Link]) -> List<Neighbor> {
 
 fn mismatches_of(farm: Land, protected: Land, tolerance: Tolerance) -> List<Mismatch> {
   inner = farm.close_pairs(tolerance)
-    .filter_map(((a, b)) => farm.plots[a].mismatch(farm.plots[b], tolerance))
+    .filter_map(pair => farm.plots[pair.first].mismatch(farm.plots[pair.second], tolerance))
   inner + farm.plots.flat_map(plot => {
     nearby = protected.close_to(plot.tract, tolerance)
     nearby.filter_map(other => plot.mismatch(protected.plots[other], tolerance))
