@@ -5,6 +5,8 @@ import ./grid { Micrometers, Point }
 import ./spans { Span, covered_length }
 import ./tracts { Tract }
 
+part proofs/borders
+
 // How many millimeters a corner may be from a line, and still be on it. It can't be zero, since
 // rounding alone can put a corner a millimeter from the slanted line that it was drawn on.
 pub type Tolerance = Int where 1 <= it <= 1000
@@ -87,18 +89,97 @@ fn lies_along_both(stretch: Stretch, tolerance: Tolerance) -> Bool {
 
 // Each edge has its land on its left, so the two sides of a border run opposite ways.
 fn shared_line(ours: Edge, theirs: Edge, tolerance: Tolerance) -> Edge? {
+  claim never panics
+  claim if result is some(line) {
+    lies_along(line, ours, tolerance)
+      and lies_along(line, theirs, tolerance)
+      and grid.are_within(ours.bounds(), theirs.bounds(), tolerance)
+  }
+
   if ours.opposes(theirs) { common_line(ours, theirs, tolerance) } else { none }
 }
 
+// Whether the stretch is the line that an edge of the tract shares with an edge of the other.
+pub spec fn is_stretch_of(
+  stretch: Stretch,
+  tract: Tract,
+  other: Tract,
+  tolerance: Tolerance,
+) -> Bool {
+  tract.outline().has(stretch.ours)
+    and other.outline().has(stretch.theirs)
+    and shared_line(stretch.ours, stretch.theirs, tolerance) == stretch.line
+}
+
+spec fn is_line_of(line: Edge, tract: Tract, other: Tract, tolerance: Tolerance) -> Bool {
+  any ours in tract.outline() {
+    any theirs in other.outline() { shared_line(ours, theirs, tolerance) == line }
+  }
+}
+
+// Tracts are neighbors if the lines that they share have a run that's more than a corner.
+pub spec fn are_neighbors(tract: Tract, other: Tract, tolerance: Tolerance) -> Bool {
+  opaque
+
+  any lines: List<Edge> {
+    contacts.has_long_run(lines, tolerance)
+      and every line in lines { is_line_of(line, tract, other, tolerance) }
+  }
+}
+
 fn stretches_along(ours: Edge, other: Tract, tolerance: Tolerance) -> List<Stretch> {
-  other.edges_near(ours.bounds().grown(tolerance)).filter_map(theirs => {
-    Stretch { line: try shared_line(ours, theirs, tolerance), ours, theirs }
-  })
+  claim every stretch: Stretch {
+    result.has(stretch)
+      == (stretch.ours == ours
+        and other.outline().has(stretch.theirs)
+        and shared_line(ours, stretch.theirs, tolerance) == stretch.line)
+  }
+
+  near = other.edges_near(ours.bounds().grown(tolerance))
+  prove every theirs in other.outline() {
+    if shared_line(ours, theirs, tolerance) is not none { near.has(theirs) }
+  }
+
+  prove every theirs in near { other.outline().has(theirs) }
+  var stretches = List<Stretch>()
+  for done, theirs in near {
+    invariant every stretch: Stretch {
+      stretches.has(stretch)
+        == (stretch.ours == ours
+          and near[..done].has(stretch.theirs)
+          and shared_line(ours, stretch.theirs, tolerance) == stretch.line)
+    }
+
+    if shared_line(ours, theirs, tolerance) is some(line) {
+      stretches.push(Stretch { line, ours, theirs })
+    }
+  }
+
+  stretches
 }
 
 fn stretches_between(tract: Tract, other: Tract, tolerance: Tolerance) -> List<Stretch> {
+  claim every stretch: Stretch {
+    result.has(stretch) == is_stretch_of(stretch, tract, other, tolerance)
+  }
+
   near = tract.edges_near(other.bounds().grown(tolerance))
-  near.flat_map(ours => stretches_along(ours, other, tolerance))
+  prove every stretch: Stretch {
+    if is_stretch_of(stretch, tract, other, tolerance) { near.has(stretch.ours) }
+  }
+
+  prove every ours in near { tract.outline().has(ours) }
+  var stretches = List<Stretch>()
+  for done, ours in near {
+    invariant every stretch: Stretch {
+      stretches.has(stretch)
+        == (near[..done].has(stretch.ours) and is_stretch_of(stretch, tract, other, tolerance))
+    }
+
+    stretches.append(stretches_along(ours, other, tolerance))
+  }
+
+  stretches
 }
 
 fn make_a_border(stretches: [Stretch], tolerance: Tolerance) -> Bool {
@@ -107,7 +188,11 @@ fn make_a_border(stretches: [Stretch], tolerance: Tolerance) -> Bool {
 
 // This is quicker than measuring the border.
 pub fn have_a_border(tract: Tract, other: Tract, tolerance: Tolerance) -> Bool {
-  make_a_border(stretches_between(tract, other, tolerance), tolerance)
+  claim result == are_neighbors(tract, other, tolerance)
+
+  stretches = stretches_between(tract, other, tolerance)
+  proof decided_by_all_stretches(stretches, tract, other, tolerance)
+  make_a_border(stretches, tolerance)
 }
 
 fn measure_edge(ours: Edge, other: Tract, tolerance: Tolerance) -> Int {
@@ -129,11 +214,37 @@ fn measure_side(tract: Tract, other: Tract, tolerance: Tolerance) -> Micrometers
 // Returns none unless the tracts are neighbors. If the two sides of a border aren't drawn quite
 // alike, its length is that of the shorter.
 pub fn Border.between(tract: Tract, other: Tract, tolerance: Tolerance) -> Border? {
+  claim (result is not none) == are_neighbors(tract, other, tolerance)
+
+  // No stretch is missed, and none is made up.
+  claim if result is some(border) {
+    every stretch: Stretch {
+      border.stretches.has(stretch) == is_stretch_of(stretch, tract, other, tolerance)
+    }
+  }
+
   stretches = stretches_between(tract, other, tolerance)
+  proof decided_by_all_stretches(stretches, tract, other, tolerance)
   if not make_a_border(stretches, tolerance) { return none }
 
   length = min(measure_side(tract, other, tolerance), measure_side(other, tract, tolerance))
   Border { stretches, length, tolerance }
+}
+
+pub proof fn neighbors_from_either_side(a: Tract, b: Tract, tolerance: Tolerance) {
+  claim are_neighbors(a, b, tolerance) == are_neighbors(b, a, tolerance)
+
+  prove every ours: Edge {
+    every theirs: Edge {
+      shared_line(ours, theirs, tolerance) == shared_line(theirs, ours, tolerance)
+    }
+  } by {
+    same_from_either_side(ours, theirs, tolerance)
+  }
+
+  prove every line: Edge {
+    is_line_of(line, a, b, tolerance) == is_line_of(line, b, a, tolerance)
+  }
 }
 
 // No real strip of land is this narrow, in millimeters.

@@ -3,7 +3,7 @@
 // are as short as that, so what counts is how far an unbroken run of them reaches.
 import ./borders { Tolerance }
 import ./edges { Edge }
-import ./grid { Bounds }
+import ./grid { Bounds, are_within }
 import ./groups { Groups, Pair, all_pairs, are_connected }
 import ./spatial { Index }
 
@@ -12,10 +12,6 @@ part proofs/contacts
 // Whether the rectangle is too large to be a corner.
 pub fn is_long(bounds: Bounds, tolerance: Tolerance) -> Bool {
   max(bounds.right - bounds.left, bounds.top - bounds.bottom) >= 5 * tolerance
-}
-
-spec fn are_within(a: Bounds, b: Bounds, margin: Int) -> Bool {
-  max(max(a.left - b.right, b.left - a.right), max(a.bottom - b.top, b.bottom - a.top)) <= margin
 }
 
 // How far the two reach together, across or up.

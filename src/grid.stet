@@ -58,6 +58,11 @@ pub spec fn covers(outer: Bounds, inner: Bounds) -> Bool {
     and inner.top <= outer.top
 }
 
+// Whether the gap between two rectangles is at most the margin, both across and up.
+pub spec fn are_within(a: Bounds, b: Bounds, margin: Int) -> Bool {
+  max(max(a.left - b.right, b.left - a.right), max(a.bottom - b.top, b.bottom - a.top)) <= margin
+}
+
 pub fn Bounds.joined(self, other: Bounds) -> Bounds {
   Bounds {
     left: min(@left, other.left),
