@@ -2,7 +2,8 @@
 import ./contacts
 import ./edges { Edge }
 import ./grid { Micrometers, Point }
-import ./spans { Span, covered_length }
+import ./rings
+import ./spans { Span, count_covered, covered_length }
 import ./tracts { Tract }
 
 part proofs/borders
@@ -195,26 +196,82 @@ pub fn have_a_border(tract: Tract, other: Tract, tolerance: Tolerance) -> Bool {
   make_a_border(stretches, tolerance)
 }
 
+// The parts of an edge that it shares with any edge of the other tract.
+spec fn spans_beside(ours: Edge, other: Tract, tolerance: Tolerance) -> List<Span> {
+  other.outline()
+    .filter_map(theirs => shared_line(ours, theirs, tolerance))
+    .map(line => Span.along(ours, line))
+}
+
+// How many micrometers of the edge are in at least one of those parts.
+spec fn part_beside(ours: Edge, other: Tract, tolerance: Tolerance) -> Int {
+  count_covered(spans_beside(ours, other, tolerance), ours.length())
+}
+
+spec fn side_length(tract: Tract, other: Tract, tolerance: Tolerance) -> Int {
+  tract.outline().sum(ours => part_beside(ours, other, tolerance))
+}
+
+// If the two sides of a border aren't drawn quite alike, its length is that of the shorter.
+pub spec fn border_length(tract: Tract, other: Tract, tolerance: Tolerance) -> Int {
+  min(side_length(tract, other, tolerance), side_length(other, tract, tolerance))
+}
+
 fn measure_edge(ours: Edge, other: Tract, tolerance: Tolerance) -> Int {
-  beside = stretches_along(ours, other, tolerance).map(stretch => Span.along(ours, stretch.line))
+  claim result == part_beside(ours, other, tolerance)
+
+  stretches = stretches_along(ours, other, tolerance)
+  beside = stretches.map(stretch => Span.along(ours, stretch.line))
+  prove every theirs in other.outline() {
+    if shared_line(ours, theirs, tolerance) is some(line) {
+      stretches.has(Stretch { line, ours, theirs }) and beside.has(Span.along(ours, line))
+    }
+  }
+
+  prove every span in spans_beside(ours, other, tolerance) { beside.has(span) }
+  prove every span in beside { spans_beside(ours, other, tolerance).has(span) }
+  proof spans.same_cover_same_count(beside, spans_beside(ours, other, tolerance), ours.length())
   covered_length(beside, Size(ours.length()))
 }
 
 // How much of the tract's own outline is beside the other. The stretches' lines aren't just added
 // up, since they slant across any gap, and overlap where a border winds tightly.
 fn measure_side(tract: Tract, other: Tract, tolerance: Tolerance) -> Micrometers {
+  claim result == side_length(tract, other, tolerance)
+
+  target = other.bounds().grown(tolerance)
+  near = tract.edges_near(target)
   var length: Micrometers = 0
-  for ours in tract.edges_near(other.bounds().grown(tolerance)) {
+  for done, ours in near {
+    invariant length == near[..done].sum(each => part_beside(each, other, tolerance))
+
     length += measure_edge(ours, other, tolerance)
   }
 
+  proof permutation_sum(
+    near,
+    rings.edges_meeting(tract.outline(), target),
+    each => part_beside(each, other, tolerance),
+  )
+  prove every ours in tract.outline() {
+    ours.bounds().meets(target) or part_beside(ours, other, tolerance) == 0
+  } by {
+    if not ours.bounds().meets(target) {
+      prove every theirs in other.outline() { shared_line(ours, theirs, tolerance) is none }
+      spans.count_run(spans_beside(ours, other, tolerance), 0, ours.length(), false)
+    }
+  }
+
+  prove rings.edges_meeting(tract.outline(), target)
+      .sum(each => part_beside(each, other, tolerance))
+    == side_length(tract, other, tolerance)
   length
 }
 
-// Returns none unless the tracts are neighbors. If the two sides of a border aren't drawn quite
-// alike, its length is that of the shorter.
+// Returns none unless the tracts are neighbors.
 pub fn Border.between(tract: Tract, other: Tract, tolerance: Tolerance) -> Border? {
   claim (result is not none) == are_neighbors(tract, other, tolerance)
+  claim if result is some(border) { border.length == border_length(tract, other, tolerance) }
 
   // No stretch is missed, and none is made up.
   claim if result is some(border) {
@@ -245,6 +302,13 @@ pub proof fn neighbors_from_either_side(a: Tract, b: Tract, tolerance: Tolerance
   prove every line: Edge {
     is_line_of(line, a, b, tolerance) == is_line_of(line, b, a, tolerance)
   }
+}
+
+// Whichever tract is taken first, there's a border of the same length, or there's none.
+pub proof fn same_length_from_either_side(a: Tract, b: Tract, tolerance: Tolerance) {
+  claim Border.between(a, b, tolerance)?.length == Border.between(b, a, tolerance)?.length
+
+  neighbors_from_either_side(a, b, tolerance)
 }
 
 // No real strip of land is this narrow, in millimeters.

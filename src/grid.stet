@@ -30,6 +30,9 @@ pub fn Point.nearest(x: F64, y: F64, unit: Unit) -> Point? {
 }
 
 pub fn Point.distance_to(self, other: Point) -> Micrometers {
+  claim never panics
+  claim 0 <= result <= 3000 * max_coordinate
+
   across = F64(other.x - @x)
   up = F64(other.y - @y)
   millimeters = (across * across + up * up).sqrt()

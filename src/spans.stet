@@ -17,12 +17,20 @@ pub spec fn count_covered(spans: [Span], end: Int) -> Int {
   count_covered(spans, end - 1) + if is_covered(spans, end - 1) { 1 } else { 0 }
 }
 
-proof fn count_run(spans: [Span], from: Int, to: Int, covered: Bool) {
+pub proof fn count_run(spans: [Span], from: Int, to: Int, covered: Bool) {
   require 0 <= from <= to, every at in from..to { is_covered(spans, at) == covered }
   claim count_covered(spans, to) == count_covered(spans, from) + if covered { to - from } else { 0 }
   decreases to - from
 
   if from < to { count_run(spans, from, to - 1, covered) }
+}
+
+pub proof fn same_cover_same_count(a: [Span], b: [Span], end: Int) {
+  require every span: Span { a.has(span) == b.has(span) }
+  claim count_covered(a, end) == count_covered(b, end)
+  decreases max(end, 0)
+
+  if end > 0 { same_cover_same_count(a, b, end - 1) }
 }
 
 // How much of an edge the spans cover, with each part counted once.
@@ -49,14 +57,21 @@ pub fn covered_length(spans: [Span], length: Size) -> Int {
 
 // How far along the edge the point is. The tolerance may put it just past an end, which counts as
 // that end.
-fn offset_along(edge: Edge, point: Point) -> Size {
+pub fn offset_along(edge: Edge, point: Point) -> Size {
+  claim never panics
+  claim result <= edge.length()
+  claim if point == edge.from { result == 0 } else if point == edge.to { result == edge.length() }
+
   whole = edge.dot(edge)
+  if whole == 0 { return 0 }
   part = edge.dot(Edge { from: edge.from, to: point }).clamp(0, whole)
   Size(edge.length() * part / whole)
 }
 
 // The part of the edge that's beside the line.
 pub fn Span.along(edge: Edge, line: Edge) -> Span {
+  claim never panics
+
   (first, second) = (offset_along(edge, line.from), offset_along(edge, line.to))
   Span { from: min(first, second), to: max(first, second) }
 }
