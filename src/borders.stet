@@ -1,12 +1,12 @@
 // Measures the border that two tracts share.
 import ./contacts
 import ./edges { Edge }
-import ./grid { Micrometers, Point }
+import ./grid { Bounds, Micrometers, Point }
 import ./rings
 import ./spans { Span, count_covered, covered_length }
 import ./tracts { Tract }
 
-part proofs/borders
+part proofs/borders, proofs/lines
 
 // How many millimeters a corner may be from a line, and still be on it. It can't be zero, since
 // rounding alone can put a corner a millimeter from the slanted line that it was drawn on.
@@ -41,25 +41,27 @@ fn in_order(edge: Edge, heading: Heading) -> Edge {
   if comes_before(edge.to, edge.from, heading) { edge.reversed() } else { edge }
 }
 
+// From the later of their starts to the earlier of their ends, which is backward if they're apart.
+fn overlap_of(a: Edge, b: Edge, heading: Heading) -> Edge {
+  Edge {
+    from: if comes_before(a.from, b.from, heading) { b.from } else { a.from },
+    to: if comes_before(a.to, b.to, heading) { a.to } else { b.to },
+  }
+}
+
 // Whether the line starts and ends on the edge.
 pub fn lies_along(line: Edge, edge: Edge, tolerance: Tolerance) -> Bool {
   edge.is_near(line.from, tolerance) and edge.is_near(line.to, tolerance)
 }
 
-// The line along which two edges run together, from the later of their starts to the earlier of
-// their ends.
+// The line along which two edges run together.
 pub fn common_line(a: Edge, b: Edge, tolerance: Tolerance) -> Edge? {
   claim if result is some(line) {
     lies_along(line, a, tolerance) and lies_along(line, b, tolerance)
   }
 
   heading = Heading.of(a, b)
-  (first, second) = (in_order(a, heading), in_order(b, heading))
-  line = Edge {
-    from: if comes_before(first.from, second.from, heading) { second.from } else { first.from },
-    to: if comes_before(first.to, second.to, heading) { first.to } else { second.to },
-  }
-
+  line = overlap_of(in_order(a, heading), in_order(b, heading), heading)
   if not comes_before(line.from, line.to, heading) { return none }
   if lies_along(line, a, tolerance) and lies_along(line, b, tolerance) { line } else { none }
 }
@@ -309,6 +311,55 @@ pub proof fn same_length_from_either_side(a: Tract, b: Tract, tolerance: Toleran
   claim Border.between(a, b, tolerance)?.length == Border.between(b, a, tolerance)?.length
 
   neighbors_from_either_side(a, b, tolerance)
+}
+
+// Take any two points that are both on an edge of each tract, wherever those edges' corners are.
+// All of the edge between them is counted, and if they're five tolerances apart, the tracts are
+// neighbors.
+pub proof fn counts_in_full(
+  a: Tract,
+  b: Tract,
+  ours: Edge,
+  theirs: Edge,
+  piece: Edge,
+  tolerance: Tolerance,
+) {
+  require a.outline().has(ours), b.outline().has(theirs), ours.opposes(theirs)
+  require piece.from != piece.to, is_part_of(piece, ours), is_part_of(piece, theirs)
+  claim every at in spans.offset_along(ours, piece.from)..spans.offset_along(ours, piece.to) {
+    spans.is_covered(spans_beside(ours, b, tolerance), at)
+  }
+
+  claim if max(piece.width(), piece.height()) >= 5 * tolerance { are_neighbors(a, b, tolerance) }
+
+  common_line_has(ours, theirs, piece, tolerance)
+  if shared_line(ours, theirs, tolerance) is some(line) {
+    offset_is_between(ours, line, piece.from)
+    offset_is_between(ours, line, piece.to)
+    prove spans_beside(ours, b, tolerance).has(Span.along(ours, line))
+    if max(piece.width(), piece.height()) >= 5 * tolerance { one_long_line(a, b, line, tolerance) }
+  }
+}
+
+spec fn is_part_of(piece: Edge, edge: Edge) -> Bool { edge.has(piece.from) and edge.has(piece.to) }
+
+// If the only place where two outlines come within the tolerance of one point is a spot less than
+// five tolerances across, the tracts aren't neighbors.
+pub proof fn a_corner_is_no_border(a: Tract, b: Tract, spot: Bounds, tolerance: Tolerance) {
+  require spot.right - spot.left < 5 * tolerance, spot.top - spot.bottom < 5 * tolerance
+  require every point: Point {
+    if is_on(a, point, tolerance) and is_on(b, point, tolerance) { spot.has(point) }
+  }
+
+  claim not are_neighbors(a, b, tolerance)
+
+  prove every line: Edge {
+    if is_line_of(line, a, b, tolerance) { spot.has(line.from) and spot.has(line.to) }
+  }
+}
+
+spec fn is_on(tract: Tract, point: Point, tolerance: Tolerance) -> Bool {
+  any edge in tract.outline() { edge.is_near(point, tolerance) }
 }
 
 // No real strip of land is this narrow, in millimeters.

@@ -33,3 +33,11 @@ proof fn decided_by_all_stretches(
     contacts.order_is_ignored(lines, found, tolerance)
   }
 }
+
+proof fn one_long_line(a: Tract, b: Tract, line: Edge, tolerance: Tolerance) {
+  require is_line_of(line, a, b, tolerance), max(line.width(), line.height()) >= 5 * tolerance
+  claim are_neighbors(a, b, tolerance)
+
+  lines: List<Edge> = [line]
+  contacts.one_line_is_a_run(lines, tolerance)
+}

@@ -40,3 +40,10 @@ spec fn moved(lines: [Edge], others: [Edge], at: Int) -> Int {
   line = lines.get(at) else return 0
   others.find_where(other => other == line) else 0
 }
+
+pub proof fn one_line_is_a_run(lines: [Edge], tolerance: Tolerance) {
+  require lines.size > 0, max(lines[0].width(), lines[0].height()) >= 5 * tolerance
+  claim has_long_run(lines, tolerance)
+
+  prove reaches_far(lines, 0, 0, tolerance)
+}
