@@ -1,8 +1,10 @@
 // Blocks of protected land, and the blocks that a farm would create if it were accepted.
-import ./borders { Border, Tolerance }
+import ./borders { Border, Tolerance, are_neighbors }
 import ./grid { TwiceArea }
-import ./groups { Groups, Pair }
-import ./land { Land, Mismatch }
+import ./groups { Groups, Pair, are_connected, nodes_in }
+import ./land { Land, Mismatch, Plot, all_borders, area_at, is_border }
+
+part proofs/blocks
 
 // Its plots are connected by shared borders. `mismatches` are those of its plots with other
 // protected ones.
@@ -13,6 +15,19 @@ pub type Preserve {
   pub readonly land: Land,
   pub readonly blocks: List<Block>,
   pub readonly block_of: List<Size>,
+  pub readonly tolerance: Tolerance,
+}
+  claim @block_of.size == @land.plots.size and every block in @block_of { block < @blocks.size }
+  // Two plots are in one block just if a chain of shared borders connects them.
+  claim follows_borders(@block_of, @land.plots, @tolerance)
+  claim every at, block in @blocks { block.area == area_at(@land.plots, nodes_in(@block_of, at)) }
+
+spec fn follows_borders(block_of: [Size], plots: [Plot], tolerance: Tolerance) -> Bool {
+  every a in 0..block_of.size {
+    every b in 0..block_of.size {
+      (block_of[a] == block_of[b]) == are_connected(all_borders(plots, tolerance), a, b)
+    }
+  }
 }
 
 // A border between two plots, which are given by their positions.
@@ -41,29 +56,74 @@ pub fn links_between(land: Land, other: Land, tolerance: Tolerance) -> List<Link
 
 fn Link.pair(self) -> Pair { Pair { first: @ours, second: @theirs } }
 
-// Blocks are in the order of their first plots.
-pub fn Preserve.new(take land: Land, tolerance: Tolerance) -> Preserve {
+fn group_plots(land: Land, tolerance: Tolerance) -> Groups {
+  claim result.group_of.size == land.plots.size
+  claim follows_borders(result.group_of, land.plots, tolerance)
+
   close = land.close_pairs(tolerance)
-  joined = close.filter(pair => {
-    borders.have_a_border(land.plots[pair.first].tract, land.plots[pair.second].tract, tolerance)
-  })
+  var joined = List<Pair>()
+  for done, pair in close {
+    invariant every each: Pair {
+      joined.has(each) == (close[..done].has(each) and is_border(land.plots, each, tolerance))
+    }
 
-  grouped = Groups.of(land.plots.size, joined)
-  block_of = grouped.group_of
-  var blocks = grouped.members.map(members => Block {
-    parcels: Set.of(members.map(member => land.plots[member].parcel)).keys(),
-    area: members.sum(member => land.plots[member].tract.area()),
-    mismatches: [],
-  })
-
-  for pair in close {
-    (first, second) = (pair.first, pair.second)
-    mismatch = land.plots[first].mismatch(land.plots[second], tolerance) else continue
-    blocks[block_of[first]].mismatches.push(mismatch)
-    if block_of[second] != block_of[first] { blocks[block_of[second]].mismatches.push(mismatch) }
+    (first, second) = (land.plots[pair.first].tract, land.plots[pair.second].tract)
+    if borders.have_a_border(first, second, tolerance) { joined.push(pair) }
   }
 
-  Preserve { land, blocks, block_of }
+  prove every a in 0..land.plots.size {
+    every b in 0..land.plots.size {
+      are_connected(joined, a, b) == are_connected(all_borders(land.plots, tolerance), a, b)
+    }
+  } by {
+    one_way_is_enough(joined, land.plots, tolerance, a, b)
+  }
+
+  Groups.of(land.plots.size, joined)
+}
+
+fn total_area(plots: [Plot], positions: [Size]) -> TwiceArea {
+  claim result == area_at(plots, positions)
+
+  var area: TwiceArea = 0
+  for at in positions { area += plots[at].tract.area() }
+  area
+}
+
+// The mismatches that each block's plots have with any protected ones.
+fn mismatches_by_block(land: Land, grouped: Groups, tolerance: Tolerance) -> List<List<Mismatch>> {
+  var found = List.filled(grouped.members.size, List<Mismatch>())
+  for pair in land.close_pairs(tolerance) {
+    mismatch = land.plots[pair.first].mismatch(land.plots[pair.second], tolerance) else continue
+    (first, second) = (grouped.group_of[pair.first], grouped.group_of[pair.second])
+    found[first].push(mismatch)
+    if second != first { found[second].push(mismatch) }
+  }
+
+  found
+}
+
+// Blocks are in the order of their first plots.
+pub fn Preserve.new(take land: Land, tolerance: Tolerance) -> Preserve {
+  claim identical(result.land, old land) and result.tolerance == tolerance
+
+  grouped = group_plots(land, tolerance)
+  mismatches = mismatches_by_block(land, grouped, tolerance)
+  var blocks = List<Block>()
+  for at, members in grouped.members {
+    invariant blocks.size == at
+    invariant every each, block in blocks {
+      block.area == area_at(land.plots, nodes_in(grouped.group_of, each))
+    }
+
+    blocks.push(Block {
+      parcels: Set.of(members.map(member => land.plots[member].parcel)).keys(),
+      area: total_area(land.plots, members),
+      mismatches: mismatches[at],
+    })
+  }
+
+  Preserve { land, blocks, block_of: grouped.group_of, tolerance }
 }
 
 // A block as it would be with a farm in it. `absorbed` has the positions of the present blocks that

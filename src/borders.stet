@@ -306,6 +306,14 @@ pub proof fn neighbors_from_either_side(a: Tract, b: Tract, tolerance: Tolerance
   }
 }
 
+pub proof fn neighbors_are_close(a: Tract, b: Tract, tolerance: Tolerance) {
+  claim if are_neighbors(a, b, tolerance) { grid.are_within(a.bounds(), b.bounds(), tolerance) }
+
+  prove every line: Edge {
+    if is_line_of(line, a, b, tolerance) { grid.are_within(a.bounds(), b.bounds(), tolerance) }
+  }
+}
+
 // Whichever tract is taken first, there's a border of the same length, or there's none.
 pub proof fn same_length_from_either_side(a: Tract, b: Tract, tolerance: Tolerance) {
   claim Border.between(a, b, tolerance)?.length == Border.between(b, a, tolerance)?.length

@@ -1,13 +1,36 @@
 // A set of tracts, each with the id of its parcel, that can be searched by place.
-import ./borders { Tolerance }
+import ./borders { Tolerance, are_neighbors }
 import ./grid { Micrometers, Point, TwiceArea }
-import ./groups { Pair }
+import ./groups { Pair, all_pairs }
 import ./overlaps
 import ./spatial { Index }
 import ./tracts { Tract }
 
 pub data Plot { parcel: Text, tract: Tract }
+
 pub type Land { pub readonly plots: List<Plot>, index: Index }
+  claim @index.items == @plots.map(plot => plot.tract.bounds())
+
+// Whether the plots at these positions are neighbors.
+pub spec fn is_border(plots: [Plot], pair: Pair, tolerance: Tolerance) -> Bool {
+  plots.get(pair.first) is some(first)
+    and plots.get(pair.second) is some(second)
+    and are_neighbors(first.tract, second.tract, tolerance)
+}
+
+// What comparing every plot with every other would find.
+pub spec fn all_borders(plots: [Plot], tolerance: Tolerance) -> List<Pair> {
+  claim if plots.size <= 1 << 56 {
+    every pair: Pair { result.has(pair) == is_border(plots, pair, tolerance) }
+  }
+
+  all_pairs(Size.of(plots.size) else 0).filter(pair => is_border(plots, pair, tolerance))
+}
+
+// The area of the plots at these positions, without their holes.
+pub spec fn area_at(plots: [Plot], positions: [Int]) -> Int {
+  positions.sum(at => if plots.get(at) is some(plot) { plot.tract.net_area() } else { 0 })
+}
 
 // The ids of two parcels that claim the same land.
 pub data Overlap { first: Text, second: Text, near: Point }
@@ -33,24 +56,54 @@ pub fn Plot.mismatch(self, other: Plot, tolerance: Tolerance) -> Mismatch? {
 }
 
 pub fn Land.new(take plots: List<Plot>) -> Land {
+  claim identical(result.plots, old plots)
+
   index = Index(plots.map(plot => plot.tract.bounds()))
   Land { plots, index }
 }
 
-pub fn Land.area(self) -> TwiceArea { @plots.sum(plot => plot.tract.area()) }
+pub fn Land.area(self) -> TwiceArea {
+  claim result == @plots.sum(plot => plot.tract.net_area())
+
+  @plots.sum(plot => plot.tract.area())
+}
 
 // The positions of the plots that may touch the tract, or nearly, in order.
 pub fn Land.close_to(self, tract: Tract, tolerance: Tolerance) -> List<Size> {
+  claim every at in result { at < @plots.size }
+  claim every at, plot in @plots {
+    if are_neighbors(tract, plot.tract, tolerance) { result.has(at) }
+  }
+
+  prove every at, plot in @plots {
+    if are_neighbors(tract, plot.tract, tolerance) {
+      grid.are_within(tract.bounds(), @index.items[at], tolerance)
+    }
+  } by {
+    borders.neighbors_are_close(tract, plot.tract, tolerance)
+  }
+
   @index.meeting(tract.bounds().grown(borders.reach(tolerance))).sorted()
 }
 
 // Each pair of its own plots that may touch, once.
 pub fn Land.close_pairs(self, tolerance: Tolerance) -> List<Pair> {
+  claim every pair in result { 0 <= pair.first < pair.second < @plots.size }
+  claim every pair: Pair {
+    if pair.first < pair.second and is_border(@plots, pair, tolerance) { result.has(pair) }
+  }
+
   var pairs = List<Pair>()
   for first, plot in @plots {
-    for second in @close_to(plot.tract, tolerance) {
-      if first < second { pairs.push(Pair { first, second }) }
+    invariant every pair in pairs { 0 <= pair.first < pair.second < @plots.size }
+    invariant every pair: Pair {
+      if pair.first < min(first, pair.second) and is_border(@plots, pair, tolerance) {
+        pairs.has(pair)
+      }
     }
+
+    later = @close_to(plot.tract, tolerance).filter(second => first < second)
+    pairs.append(later.map(second => Pair { first, second }))
   }
 
   pairs

@@ -83,10 +83,13 @@ pub fn Tract.of(take outer: Ring, take holes: List<Ring>) -> Tract {
   Tract { rings, index, whole }
 }
 
+// The outer ring's area less every hole's, whichever direction the rings were drawn in.
+pub spec fn Tract.net_area(self) -> Int {
+  shoelace(@rings[0].edges).abs() - @rings[1..].sum(hole => shoelace(hole.edges).abs())
+}
+
 pub fn Tract.area(self) -> TwiceArea {
-  // Every hole is taken away, whichever direction the rings were drawn in.
-  claim result
-    == shoelace(@rings[0].edges).abs() - @rings[1..].sum(hole => shoelace(hole.edges).abs())
+  claim result == @net_area()
 
   // A hole never adds land.
   claim result <= shoelace(@rings[0].edges).abs()

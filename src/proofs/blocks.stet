@@ -1,0 +1,30 @@
+part of blocks
+
+// Borders that are listed only from their earlier plots connect all that borders do.
+proof fn one_way_is_enough(joined: [Pair], plots: [Plot], tolerance: Tolerance, a: Int, b: Int) {
+  require plots.size <= 1 << 56
+  require every pair: Pair {
+    joined.has(pair) == (pair.first < pair.second and is_border(plots, pair, tolerance))
+  }
+
+  claim are_connected(joined, a, b) == are_connected(all_borders(plots, tolerance), a, b)
+
+  all = all_borders(plots, tolerance)
+  prove every pair in joined { are_connected(all, pair.first, pair.second) } by {
+    groups.pairs_are_connected(all, pair)
+  }
+
+  prove every pair in all { are_connected(joined, pair.first, pair.second) } by {
+    borders.neighbors_from_either_side(plots[pair.first].tract, plots[pair.second].tract, tolerance)
+    groups.connects_both_ways(joined, pair.first, pair.second)
+    if pair.first != pair.second {
+      groups.pairs_are_connected(joined, Pair {
+        first: min(pair.first, pair.second),
+        second: max(pair.first, pair.second),
+      })
+    }
+  }
+
+  if are_connected(joined, a, b) { groups.chains_carry_over(joined, all, a, b, node => node) }
+  if are_connected(all, a, b) { groups.chains_carry_over(all, joined, a, b, node => node) }
+}
