@@ -1,4 +1,4 @@
-// Blocks of protected land, and the blocks that a farm would create if it were accepted.
+// Blocks of protected land, and the borders that link plots.
 import ./borders { Border, Tolerance, are_neighbors }
 import ./grid { TwiceArea }
 import ./groups { Groups, Pair, are_connected, nodes_in }
@@ -33,19 +33,75 @@ spec fn follows_borders(block_of: [Size], plots: [Plot], tolerance: Tolerance) -
 // A border between two plots, which are given by their positions.
 pub data Link { ours: Size, theirs: Size, border: Border }
 
+pub fn Link.pair(self) -> Pair { Pair { first: @ours, second: @theirs } }
+
+// Whether a plot of the land and a plot of the other, at these positions, are neighbors.
+pub spec fn is_border_across(land: Land, other: Land, pair: Pair, tolerance: Tolerance) -> Bool {
+  land.plots.get(pair.first) is some(ours)
+    and other.plots.get(pair.second) is some(theirs)
+    and are_neighbors(ours.tract, theirs.tract, tolerance)
+}
+
+spec fn pairs_of(links: [Link]) -> List<Pair> { links.map(link => link.pair()) }
+
+pub spec fn are_links_within(links: [Link], land: Land, tolerance: Tolerance) -> Bool {
+  every pair: Pair {
+    pairs_of(links).has(pair)
+      == (pair.first < pair.second and is_border(land.plots, pair, tolerance))
+  }
+}
+
+pub spec fn are_links_between(
+  links: [Link],
+  land: Land,
+  other: Land,
+  tolerance: Tolerance,
+) -> Bool {
+  every pair: Pair {
+    pairs_of(links).has(pair) == is_border_across(land, other, pair, tolerance)
+  }
+}
+
 // The borders between one land's own plots, each once.
 pub fn links_within(land: Land, tolerance: Tolerance) -> List<Link> {
-  land.close_pairs(tolerance).filter_map(pair => {
+  claim are_links_within(result, land, tolerance)
+
+  close = land.close_pairs(tolerance)
+  var links = List<Link>()
+  for done, pair in close {
+    invariant every each: Pair {
+      pairs_of(links).has(each)
+        == (close[..done].has(each) and is_border(land.plots, each, tolerance))
+    }
+
     (ours, theirs) = (pair.first, pair.second)
-    border = try Border.between(land.plots[ours].tract, land.plots[theirs].tract, tolerance)
-    Link { ours, theirs, border }
-  })
+    border =
+      Border.between(land.plots[ours].tract, land.plots[theirs].tract, tolerance) else continue
+    links.push(Link { ours, theirs, border })
+  }
+
+  links
 }
 
 pub fn links_between(land: Land, other: Land, tolerance: Tolerance) -> List<Link> {
+  claim are_links_between(result, land, other, tolerance)
+
   var links = List<Link>()
   for ours, plot in land.plots {
-    for theirs in other.close_to(plot.tract, tolerance) {
+    invariant every pair: Pair {
+      pairs_of(links).has(pair)
+        == (pair.first < ours and is_border_across(land, other, pair, tolerance))
+    }
+
+    close = other.close_to(plot.tract, tolerance)
+    for done, theirs in close {
+      invariant every pair: Pair {
+        pairs_of(links).has(pair)
+          == (is_border_across(land, other, pair, tolerance)
+            and (pair.first < ours
+              or (pair.first == ours and any at in close[..done] { at == pair.second })))
+      }
+
       border = Border.between(plot.tract, other.plots[theirs].tract, tolerance) else continue
       links.push(Link { ours, theirs, border })
     }
@@ -53,8 +109,6 @@ pub fn links_between(land: Land, other: Land, tolerance: Tolerance) -> List<Link
 
   links
 }
-
-fn Link.pair(self) -> Pair { Pair { first: @ours, second: @theirs } }
 
 fn group_plots(land: Land, tolerance: Tolerance) -> Groups {
   claim result.group_of.size == land.plots.size
@@ -124,29 +178,4 @@ pub fn Preserve.new(take land: Land, tolerance: Tolerance) -> Preserve {
   }
 
   Preserve { land, blocks, block_of: grouped.group_of, tolerance }
-}
-
-// A block as it would be with a farm in it. `absorbed` has the positions of the present blocks that
-// would be part of it.
-pub data NewBlock { area: TwiceArea, absorbed: List<Size> }
-
-// The blocks that the farm's plots would be in, largest first. `inner` are the links between those
-// plots, and `outer` are their links to protected ones.
-pub fn Preserve.blocks_with(self, farm: Land, inner: [Link], outer: [Link]) -> List<NewBlock> {
-  // The farm's plots are the first nodes, and the blocks that it borders are the rest.
-  own = farm.plots.size
-  bordered = Set.of(outer.map(link => @block_of[link.theirs])).keys().sorted()
-  var pairs = inner.map(link => link.pair())
-  for link in outer {
-    position = bordered.partition_point(block => block < @block_of[link.theirs])
-    pairs.push(Pair { first: link.ours, second: own + position })
-  }
-
-  created = Groups.of(own + bordered.size, pairs).members.map(nodes => {
-    farm_area = nodes.filter(node => node < own).sum(node => farm.plots[node].tract.area())
-    absorbed = nodes.filter(node => node >= own).map(node => bordered[node - own])
-    NewBlock { area: farm_area + absorbed.sum(block => @blocks[block].area), absorbed }
-  })
-
-  created.sorted_by(block => -block.area)
 }

@@ -1,3 +1,4 @@
+import ./accepted { NewBlock }
 import ./land { Plot }
 import ./shapes { tract }
 
@@ -12,7 +13,7 @@ fn squares(corners: [(Str, Int, Int)]) -> Land {
 }
 
 fn created(preserve: Preserve, farm: Land) -> List<NewBlock> {
-  preserve.blocks_with(farm, links_within(farm, 2), links_between(farm, preserve.land, 2))
+  accepted.blocks_with(farm, preserve, links_within(farm, 2), links_between(farm, preserve.land, 2))
 }
 
 test "borders make blocks, and corners don't" {
@@ -27,20 +28,20 @@ test "a farm joins the blocks that it borders, and counts each once" {
   preserve =
     Preserve(squares([("a", 0, 0), ("b", 0, 1), ("c", 1, 1), ("d", 2, 0), ("e", 2, -2)]), 2)
   expect created(preserve, squares([("farm", 1, 0)]))
-    == [NewBlock { area: 5 * square_meter, absorbed: [0, 1] }]
+    == [NewBlock { area: 5 * square_meter, plots: [0], absorbed: [0, 1] }]
 }
 
 test "the separate pieces of a farm don't join blocks" {
   preserve = Preserve(squares([("a", 0, 0), ("b", 9, 0), ("c", 10, 0)]), 2)
   expect created(preserve, squares([("farm", 1, 0), ("farm", 8, 0)])) == [
-    NewBlock { area: 3 * square_meter, absorbed: [1] },
-    NewBlock { area: 2 * square_meter, absorbed: [0] },
+    NewBlock { area: 3 * square_meter, plots: [1], absorbed: [1] },
+    NewBlock { area: 2 * square_meter, plots: [0], absorbed: [0] },
   ]
 }
 
 test "with nothing protected, a farm is a block by itself" {
   expect created(Preserve(squares([]), 2), squares([("farm", 0, 0), ("farm", 1, 0)]))
-    == [NewBlock { area: 2 * square_meter, absorbed: [] }]
+    == [NewBlock { area: 2 * square_meter, plots: [0, 1], absorbed: [] }]
 }
 
 test "an overlap is noted in each block that it affects" {

@@ -1,7 +1,8 @@
 // Lays a review out as text. Names come from outside, so each line is made safe for a terminal.
 import printf
 import unicode
-import ./blocks { Block, NewBlock }
+import ./accepted { NewBlock }
+import ./blocks { Block }
 import ./county { Correction }
 import ./figures
 import ./grid { Unit }

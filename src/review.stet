@@ -1,5 +1,6 @@
 // Works out a sheet for each application. Each is judged as if it were the only one accepted.
-import ./blocks { Link, NewBlock, Preserve }
+import ./accepted { NewBlock }
+import ./blocks { Link, Preserve }
 import ./borders { Tolerance }
 import ./county { Correction, County }
 import ./frontage { Frontage }
@@ -61,7 +62,8 @@ fn mismatches_of(farm: Land, protected: Land, tolerance: Tolerance) -> List<Mism
   })
 }
 
-fn assess(application: Application, farm: Land, preserve: Preserve, tolerance: Tolerance) -> Sheet {
+fn assess(application: Application, farm: Land, preserve: Preserve) -> Sheet {
+  tolerance = preserve.tolerance
   inner = blocks.links_within(farm, tolerance)
   outer = blocks.links_between(farm, preserve.land, tolerance)
   Sheet {
@@ -69,7 +71,7 @@ fn assess(application: Application, farm: Land, preserve: Preserve, tolerance: T
     area: farm.area(),
     frontage: Frontage.of(farm, inner, outer),
     neighbors: neighbors_of(preserve, outer),
-    blocks: preserve.blocks_with(farm, inner, outer),
+    blocks: accepted.blocks_with(farm, preserve, inner, outer),
     mismatches: mismatches_of(farm, preserve.land, tolerance),
   }
 }
@@ -87,7 +89,7 @@ pub fn Review.of(county: County, roll: Roll, tolerance: Tolerance) -> Review {
       continue
     }
 
-    sheets.push(assess(application, farm, preserve, tolerance))
+    sheets.push(assess(application, farm, preserve))
   }
 
   sheets.sort_by(
