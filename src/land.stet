@@ -110,6 +110,8 @@ pub fn Land.close_pairs(self, tolerance: Tolerance) -> List<Pair> {
 }
 
 pub fn Land.first_overlap(self, tolerance: Tolerance) -> Overlap? {
+  claim if @plots.size <= 1 { result is none }
+
   for pair in @close_pairs(tolerance) {
     if @plots[pair.first].overlap(@plots[pair.second], tolerance) is some(overlap) {
       return overlap

@@ -50,24 +50,36 @@ fn find_clash(edges: [Edge], index: Index, i: Size) -> Size? {
 }
 
 // The edges from each point to the next. Rounding may have made two points one, which is no edge.
-pub fn edges_through(points: [Point]) -> List<Edge> {
+pub spec fn edges_along(points: [Point]) -> List<Edge> {
+  if points.size < 2 { return [] }
+  (from, to) = (points[points.size - 2], points[points.size - 1])
+  edges_along(points[..points.size - 1]) + if from == to { [] } else { [Edge { from, to }] }
+}
+
+fn edges_through(points: [Point]) -> List<Edge> {
+  claim result == edges_along(points)
+
   var edges = List<Edge>()
   for i in 1..points.size {
+    invariant edges == edges_along(points[..min(i, points.size)])
+
     if points[i - 1] != points[i] { edges.push(Edge { from: points[i - 1], to: points[i] }) }
   }
 
   edges
 }
 
+// Whether the line through the points is closed, long enough and simple.
+pub spec fn is_ring(points: [Point]) -> Bool {
+  points.first() == points.last()
+    and edges_along(points).size >= 3
+    and is_simple(edges_along(points))
+}
+
 // Checks a ring as GML gives it, with its first point repeated at the end.
 pub fn Ring.of(points: [Point]) -> Ring {
-  claim if succeeds { result.edges == edges_through(points) }
-
-  // A ring is refused only if it's open, too short or not simple.
-  claim succeeds
-    == (points.first() == points.last()
-      and edges_through(points).size >= 3
-      and is_simple(edges_through(points)))
+  claim if succeeds { result.edges == edges_along(points) }
+  claim succeeds == is_ring(points)
 
   if points.first() != points.last() { fail Defect { flaw: :not_closed, near: points.last() } }
   edges = edges_through(points)

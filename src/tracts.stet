@@ -72,6 +72,8 @@ pub fn Tract.of(take outer: Ring, take holes: List<Ring>) -> Tract {
     result.rings.map(ring => ring.edges) == [old outer.edges] + (old holes).map(hole => hole.edges)
   }
 
+  claim if (old holes).is_empty() { succeeds }
+
   var rings = holes
   rings.insert(0, outer)
   index = Index(rings.map(ring => ring.bounds()))
