@@ -9,6 +9,8 @@ import ./land { Land, Overlap, Plot }
 import ./rings { Ring, edges_along }
 import ./tracts { Tract }
 
+part proofs/county
+
 pub type Problem =
   | not_on_map
   | no_polygon

@@ -1,10 +1,11 @@
 // Works out a sheet for each application. Each is judged as if it were the only one accepted.
-import ./accepted { NewBlock }
-import ./blocks { Link, Preserve }
-import ./borders { Tolerance }
-import ./county { Correction, County }
+import ./accepted { NewBlock, are_blocks_of }
+import ./blocks { Link, Preserve, is_border_across }
+import ./borders { Tolerance, are_neighbors }
+import ./county { Correction, County, plots_have_the_drawn_area }
 import ./frontage { Frontage }
 import ./grid { Micrometers, TwiceArea }
+import ./groups
 import ./land { Land, Mismatch }
 import ./roll { Application, Roll }
 
@@ -17,6 +18,7 @@ pub data Sheet {
   neighbors: List<Neighbor>,
   blocks: List<NewBlock>,
   mismatches: List<Mismatch>,  // These are between its own parcels, or with protected ones.
+  farm: ProofOnly<Land>,
 }
 
 // It has no figures at all, so nothing can rank it by mistake.
@@ -29,8 +31,20 @@ pub data Review {
   left_out: List<Correction>,  // These protected parcels are in no block.
 }
 
+// Whether the farm is one parcel of one sound ring.
+spec fn is_plain(application: Application, county: County) -> Bool {
+  application.parcels is [parcel] and county.is_plain(parcel)
+}
+
 // Fails unless every parcel of the farm is sound, and none overlaps another.
 fn survey_farm(county: County, application: Application, tolerance: Tolerance) -> Land {
+  claim if succeeds { county.draws(application.parcels, result.plots) }
+  claim if application.parcels.any(parcel => county.has_bad_ring(parcel)) { fails }
+  claim if is_plain(application, county) { succeeds }
+  claim if fails refusal {
+    refusal.application == application and not refusal.corrections.is_empty()
+  }
+
   (farm, corrections) = county.survey(application.parcels, tolerance)
   if not corrections.is_empty() { fail SentBack { application, corrections } }
   if farm.first_overlap(tolerance) is some(overlap) {
@@ -41,8 +55,23 @@ fn survey_farm(county: County, application: Application, tolerance: Tolerance) -
   farm
 }
 
+// Whether the neighbor is the protected plot at this position, or has it among its pieces.
+spec fn Neighbor.has_plot(self, preserve: Preserve, at: Int) -> Bool {
+  preserve.land.plots.get(at) is some(plot)
+    and plot.parcel == @parcel
+    and preserve.block_of.get(at) == @block
+}
+
 // The longest border is first.
 fn neighbors_of(preserve: Preserve, links: [Link]) -> List<Neighbor> {
+  claim every link in links {
+    any neighbor in result { neighbor.has_plot(preserve, link.theirs) }
+  }
+
+  claim every neighbor in result {
+    any link in links { neighbor.has_plot(preserve, link.theirs) }
+  }
+
   var lengths = Map<(Text, Size), Micrometers>()
   for link in links {
     key = (preserve.land.plots[link.theirs].parcel, preserve.block_of[link.theirs])
@@ -62,10 +91,48 @@ fn mismatches_of(farm: Land, protected: Land, tolerance: Tolerance) -> List<Mism
   })
 }
 
+spec fn adjoins(farm: Land, preserve: Preserve, at: Int) -> Bool {
+  preserve.land.plots.get(at) is some(theirs)
+    and any ours in farm.plots { are_neighbors(ours.tract, theirs.tract, preserve.tolerance) }
+}
+
+// Whether the sheet lists every protected parcel that's the farm's neighbor, and no other.
+spec fn Sheet.lists_its_neighbors(self, preserve: Preserve) -> Bool {
+  count = preserve.land.plots.size
+  every at in 0..count {
+    if adjoins(@farm, preserve, at) {
+      any neighbor in @neighbors { neighbor.has_plot(preserve, at) }
+    }
+  }
+    and every neighbor in @neighbors {
+      any at in 0..count {
+        neighbor.has_plot(preserve, at) and adjoins(@farm, preserve, at)
+      }
+    }
+}
+
 fn assess(application: Application, farm: Land, preserve: Preserve) -> Sheet {
+  claim result.application == application and identical(result.farm, farm)
+  claim result.area == farm.plots.sum(plot => plot.tract.net_area())
+  claim result.lists_its_neighbors(preserve) and are_blocks_of(result.blocks, farm, preserve)
+
   tolerance = preserve.tolerance
   inner = blocks.links_within(farm, tolerance)
   outer = blocks.links_between(farm, preserve.land, tolerance)
+  prove every link in outer {
+    is_border_across(farm, preserve.land, link.pair(), tolerance)
+  }
+
+  prove every at in 0..preserve.land.plots.size {
+    adjoins(farm, preserve, at) == any link in outer { link.theirs == at }
+  } by {
+    if farm.plots.find_where(
+      ours => are_neighbors(ours.tract, preserve.land.plots[at].tract, tolerance)
+    ) is some(first) {
+      prove is_border_across(farm, preserve.land, groups.Pair { first, second: at }, tolerance)
+    }
+  }
+
   Sheet {
     application,
     area: farm.area(),
@@ -73,22 +140,77 @@ fn assess(application: Application, farm: Land, preserve: Preserve) -> Sheet {
     neighbors: neighbors_of(preserve, outer),
     blocks: accepted.blocks_with(farm, preserve, inner, outer),
     mismatches: mismatches_of(farm, preserve.land, tolerance),
+    farm: proof_only(farm),
   }
 }
 
+spec fn Sheet.is_right(self, county: County, preserve: Preserve) -> Bool {
+  opaque
+
+  parcels = @application.parcels
+  county.draws(parcels, @farm.plots)
+    and not parcels.any(parcel => county.has_bad_ring(parcel))
+    and @area == parcels.sum(parcel => county.area_of(parcel))
+    and @lists_its_neighbors(preserve)
+    and are_blocks_of(@blocks, @farm, preserve)
+}
+
+spec fn applications_in(sheets: [Sheet], sent_back: [SentBack]) -> List<Application> {
+  sheets.map(sheet => sheet.application) + sent_back.map(sheet => sheet.application)
+}
+
 pub fn Review.of(county: County, roll: Roll, tolerance: Tolerance) -> Review {
-  // No application is dropped.
+  // No application is dropped or repeated.
   claim result.sheets.size + result.sent_back.size == roll.applications.size
+  claim is_permutation(applications_in(result.sheets, result.sent_back), roll.applications)
+
+  // An application with a ring that crosses itself gets no score, and a plain one does.
+  claim every sheet in result.sheets {
+    every parcel in sheet.application.parcels { not county.has_bad_ring(parcel) }
+  }
+
+  claim every sheet in result.sent_back {
+    not is_plain(sheet.application, county) and not sheet.corrections.is_empty()
+  }
+
+  // A sheet's area is that of its parcels on the map, without their holes.
+  claim every sheet in result.sheets {
+    sheet.area == sheet.application.parcels.sum(parcel => county.area_of(parcel))
+  }
+
+  // Its neighbors and blocks come from its own land and the protected land, so no other applicant
+  // counts.
+  claim every sheet in result.sheets {
+    county.draws(sheet.application.parcels, sheet.farm.plots)
+      and sheet.lists_its_neighbors(result.preserve)
+      and are_blocks_of(sheet.blocks, sheet.farm, result.preserve)
+  }
+
+  // The protected land is every protected parcel that isn't reported as left out.
+  claim result.preserve.tolerance == tolerance
+  claim county.draws(
+    roll.protected.filter(parcel => county.accepts(parcel, tolerance)),
+    result.preserve.land.plots,
+  )
+  claim result.left_out.map(each => each.parcel)
+    == roll.protected.filter(parcel => not county.accepts(parcel, tolerance))
 
   (protected, left_out) = county.survey(roll.protected, tolerance)
   preserve = Preserve(protected, tolerance)
   var sheets = List<Sheet>(), sent_back = List<SentBack>()
-  for application in roll.applications {
+  for done, application in roll.applications {
+    invariant is_permutation(applications_in(sheets, sent_back), roll.applications[..done])
+    invariant every sheet in sheets { sheet.is_right(county, preserve) }
+    invariant every sheet in sent_back {
+      not is_plain(sheet.application, county) and not sheet.corrections.is_empty()
+    }
+
     farm = survey_farm(county, application, tolerance) catch refusal {
       sent_back.push(refusal)
       continue
     }
 
+    proof plots_have_the_drawn_area(county, application.parcels, farm.plots)
     sheets.push(assess(application, farm, preserve))
   }
 
