@@ -1,6 +1,8 @@
 // Exact tests on the straight edges of an outline.
 import ./grid { Bounds, Micrometers, Point }
 
+part proofs/edges
+
 pub data Edge { from: Point, to: Point }
 
 pub fn Edge.bounds(self) -> Bounds { Bounds.between(@from, @to) }
@@ -46,6 +48,29 @@ pub fn Edge.meets(self, other: Edge) -> Bool {
   claim if result { @bounds().meets(other.bounds()) }
 
   @crosses(other) or @has(other.from) or @has(other.to) or other.has(@from) or other.has(@to)
+}
+
+// The point that's `share / whole` of the way along the edge, with each coordinate times `whole`.
+spec fn Edge.scaled_point(self, share: Int, whole: Int) -> (Int, Int) {
+  ((whole - share) * @from.x + share * @to.x, (whole - share) * @from.y + share * @to.y)
+}
+
+// No meeting is missed, even at a point that's between those of the grid.
+pub proof fn a_common_point_is_found(a: Edge, b: Edge, on_a: Int, on_b: Int, whole: Int) {
+  require whole > 0, 0 <= on_a <= whole, 0 <= on_b <= whole
+  require a.scaled_point(on_a, whole) == b.scaled_point(on_b, whole)
+  claim a.meets(b)
+
+  stays_between(a.from.x, a.to.x, b.from.x, b.to.x, on_a, on_b, whole)
+  stays_between(a.from.y, a.to.y, b.from.y, b.to.y, on_a, on_b, whole)
+  stays_between(b.from.x, b.to.x, a.from.x, a.to.x, on_b, on_a, whole)
+  stays_between(b.from.y, b.to.y, a.from.y, a.to.y, on_b, on_a, whole)
+  prove a.bounds().meets(b.bounds())
+  ends_are_on_both_sides(a, b, on_a, on_b, whole)
+  ends_are_on_both_sides(b, a, on_b, on_a, whole)
+  if a.turn(b.from) == 0 and a.turn(b.to) == 0 and b.turn(a.from) == 0 and b.turn(a.to) == 0 {
+    in_line_edges_meet(a, b)
+  }
 }
 
 // The ends of either edge that lie on the other. Edges that touch have one, and edges that run
