@@ -140,6 +140,12 @@ test "only a narrow gap is a missed border" {
   expect missed_length(tract(field), tract(other), 2) is none
 }
 
+test "only the part along a gap is missed, and only if that's a meter or more" {
+  stepped = "10,0 20,0 20,10 10.05,10 10.05,STEP 10,STEP"
+  expect missed_length(tract(field), tract(stepped.replace("STEP", "9")), 2) == meter
+  expect missed_length(tract(field), tract(stepped.replace("STEP", "9.001")), 2) is none
+}
+
 // A straight line at any slope, whose every step is on the grid. So rounding plays no part.
 data Course { x: Int, y: Int }
 

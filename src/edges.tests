@@ -53,3 +53,23 @@ test "a crossing is located, even between the grid's far corners" {
   expect edge(-far, -far, far, far).meeting_point(edge(-far, far, far, -far))
     == Point { x: 0, y: 0 }
 }
+
+test "a point is near an edge just when the square around it meets the edge" {
+  margin = each(1, 2)
+  for x in -3..=6 {
+    for y in -3..=5 {
+      (left, bottom, right, top) = (x - margin, y - margin, x + margin, y + margin)
+      sides = [
+        edge(left, bottom, right, bottom),
+        edge(right, bottom, right, top),
+        edge(right, top, left, top),
+        edge(left, top, left, bottom),
+      ]
+      for line in small_edges() {
+        starts_inside = left <= line.from.x <= right and bottom <= line.from.y <= top
+        expect line.is_near(Point { x, y }, margin)
+          == (starts_inside or sides.any(side => model_meets(line, side)))
+      }
+    }
+  }
+}

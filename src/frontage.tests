@@ -39,3 +39,7 @@ test "a line between the farm's own parcels isn't boundary" {
 test "protected parcels that overlap don't count twice" {
   expect measure([field], [east, east, "10,2 15,2 15,4 10,4"]).protected == 10 * meter
 }
+
+test "a line between the farm's own parcels isn't frontage, even if protected land lies over it" {
+  expect measure([field, "10,0 20,0 20,5 10,5"], ["10,0 15,0 15,4 10,4"]).protected == 0
+}

@@ -71,3 +71,10 @@ test "a narrow gap gives no frontage, but is pointed out" {
   expect report_of(features, "1,applicant,Oak\n2,applicant,Oak\n").count("just miss each other")
     == 1
 }
+
+test "the summary has the largest of a farm's blocks, and its sheet has them all" {
+  features = [feature("1", field), feature("2", "500,0 800,0 800,50 500,50"), feature("2", east)]
+  text = report_of(features, "1,protected,\n2,applicant,Oak\n")
+  expect text.contains("2.500 ha  100.00 m  2.000 ha  enlarges B1; stands alone\n")
+  expect text.contains("2.000 ha, enlarges B1") and text.contains("1.500 ha, stands alone")
+}

@@ -56,6 +56,31 @@ test "the best score is first, then the largest block, then the name" {
   expect review.sheets.map(sheet => sheet.application.farm) == ["f", "e", "c", "d"]
 }
 
+test "a tie goes to the larger block, and not to the larger farm" {
+  features = [
+    feature("large", east),
+    feature("p", field),
+    feature("small", "50,0 51,0 51,1 50,1"),
+    feature("q", "51,0 99,0 99,99 51,99"),
+  ]
+  review = review_of(features, "large,applicant,\nsmall,applicant,\np,protected,\nq,protected,\n")
+  expect review.sheets.map(sheet => "{sheet.application.farm} {sheet.frontage.score()}")
+    == ["small 25.0", "large 25.0"]
+}
+
+test "each kind of fault calls for corrections by itself" {
+  features = [feature("1", field), feature("2", field), feature("3", east), feature("4", bow_tie)]
+  expect not review_of(features, "1,protected,\n3,applicant,\n").needs_corrections()
+
+  rows = each(
+    "4,applicant,\n",
+    "4,protected,\n",
+    "1,protected,\n2,applicant,\n",
+    "1,protected,\n2,protected,\n",
+  )
+  expect review_of(features, rows).needs_corrections()
+}
+
 // The model is a checkerboard of one-meter cells, in which areas and borders are just counted.
 type Owner = nobody | protected | oak | elm
 const width = 5

@@ -22,7 +22,7 @@ def box(left, bottom, width, height):
     return [(left, bottom), (left + width, bottom), (left + width, bottom + height), (left, bottom + height)]
 
 
-def run(title, parcels):
+def run(title, parcels, *options):
     """Takes (id, status, rings) for each parcel. Returns each farm's area, frontage and block."""
     with open("map.gml", "w") as gml, open("roll.csv", "w") as roll:
         gml.write('<FeatureCollection xmlns="http://www.opengis.net/gml">\n')
@@ -35,7 +35,7 @@ def run(title, parcels):
         gml.write("</FeatureCollection>\n")
 
     start = time.monotonic()
-    command = [os.environ["PROGRAM"], "map.gml", "roll.csv", "--units", "meters"]
+    command = [os.environ["PROGRAM"], "map.gml", "roll.csv", "--units", "meters", *options]
     report = subprocess.run(command, check=True, stdout=subprocess.PIPE, text=True, timeout=300).stdout
     print(f"{title}: {os.path.getsize('map.gml') >> 20} MB in {time.monotonic() - start:.1f} s")
     rows = re.findall(r"^(\S+) +[\d.]+ +(\S+) ha +(\S+) m +(\S+) ha ", report, re.MULTILINE)
@@ -74,11 +74,12 @@ def brick_county(size):
         check(cell, sheets["%d-%d" % cell], expected, 600, 600 * len(block))
 
 
-def long_border(count):
+def long_border(count, tolerance):
     """Two parcels with many corners along their border, none of them the same."""
     below = [(count, -100)] + [(x, 0) for x in range(count, -1, -1)] + [(0, -100)]
     above = [(0, 100), (0, 0)] + [(x + 0.4, 0) for x in range(count)] + [(count, 0), (count, 100)]
-    sheets = run("a long border", [("below", "protected", [below]), ("above", "applicant", [above])])
+    parcels = [("below", "protected", [below]), ("above", "applicant", [above])]
+    sheets = run(f"a long border, within {tolerance} mm", parcels, "--tolerance", str(tolerance))
     check("above", sheets["above"], [count / 100, count, count / 50], 2 * count + 200, 4 * count + 400)
 
 
@@ -92,5 +93,6 @@ def many_holes(size):
 
 
 brick_county(int(sys.argv[1]) if len(sys.argv) > 1 else 200)
-long_border(100_000)
+long_border(100_000, 2)
+long_border(100_000, 300)  # Now every edge is shorter than five tolerances.
 many_holes(60)
