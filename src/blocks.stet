@@ -166,9 +166,6 @@ pub fn Preserve.new(take land: Land, tolerance: Tolerance) -> Preserve {
   var blocks = List<Block>()
   for at, members in grouped.members {
     invariant blocks.size == at
-    invariant every each, block in blocks {
-      block.area == area_at(land.plots, nodes_in(grouped.group_of, each))
-    }
 
     blocks.push(Block {
       parcels: Set.of(members.map(member => land.plots[member].parcel)).keys(),

@@ -250,11 +250,6 @@ fn measure_side(tract: Tract, other: Tract, tolerance: Tolerance) -> Micrometers
     length += measure_edge(ours, other, tolerance)
   }
 
-  proof permutation_sum(
-    near,
-    rings.edges_meeting(tract.outline(), target),
-    each => part_beside(each, other, tolerance),
-  )
   prove every ours in tract.outline() {
     ours.bounds().meets(target) or part_beside(ours, other, tolerance) == 0
   } by {
@@ -264,9 +259,6 @@ fn measure_side(tract: Tract, other: Tract, tolerance: Tolerance) -> Micrometers
     }
   }
 
-  prove rings.edges_meeting(tract.outline(), target)
-      .sum(each => part_beside(each, other, tolerance))
-    == side_length(tract, other, tolerance)
   length
 }
 

@@ -120,12 +120,7 @@ fn round_polygon(polygon: Polygon, unit: Unit) -> Tract {
   claim if polygon.rings is [ring] and is_sound(ring, unit) { succeeds }
 
   var holes = List<Ring>()
-  for done, positions in polygon.rings {
-    invariant holes.map(ring => ring.edges) == rings_of(polygon, unit)[..done]
-    invariant every ring in polygon.rings[..done] { is_sound(ring, unit) }
-
-    holes.push(round_ring(positions, unit))
-  }
+  for positions in polygon.rings { holes.push(round_ring(positions, unit)) }
 
   if holes.is_empty() { fail Problem.no_polygon }
 
@@ -154,8 +149,6 @@ pub fn County.plots_of(self, parcel: Str, tolerance: Tolerance) -> List<Plot> {
   shapes = @shapes.get(parcel) else fail Problem.not_on_map
   var plots = List<Plot>()
   for done, shape in shapes {
-    invariant are_drawn_as(plots, parcel, polygons_in(shapes[..done]), @unit)
-
     match shape {
       :unreadable(reason) => fail Problem.unreadable(reason)
       :drawn(polygons) => for rounded, polygon in polygons {

@@ -65,7 +65,6 @@ pub proof fn a_common_point_is_found(a: Edge, b: Edge, on_a: Int, on_b: Int, who
   stays_between(a.from.y, a.to.y, b.from.y, b.to.y, on_a, on_b, whole)
   stays_between(b.from.x, b.to.x, a.from.x, a.to.x, on_b, on_a, whole)
   stays_between(b.from.y, b.to.y, a.from.y, a.to.y, on_b, on_a, whole)
-  prove a.bounds().meets(b.bounds())
   ends_are_on_both_sides(a, b, on_a, on_b, whole)
   ends_are_on_both_sides(b, a, on_b, on_a, whole)
   if a.turn(b.from) == 0 and a.turn(b.to) == 0 and b.turn(a.from) == 0 and b.turn(a.to) == 0 {

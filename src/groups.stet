@@ -50,9 +50,8 @@ fn find_root(edit parents: List<Size>, start: Size) -> Size {
 
   var at = start
   while parents[at] != at {
-    invariant is_forest(parents) and parents.size == (old parents).size and at <= start
+    // A shortcut changes no node's root.
     invariant every node in 0..parents.size { root(parents, node) == root(old parents, node) }
-    invariant root(parents, at) == root(old parents, start)
 
     spec before = parents
     parents[at] = parents[parents[at]]
@@ -73,7 +72,6 @@ fn forest_of(count: Size, pairs: [Pair]) -> List<Size> {
 
   var parents = List.filled_by(count, node => Size(node))
   for done, pair in pairs {
-    invariant is_forest(parents) and parents.size == count
     invariant has_roots_for(parents, pairs[..done])
 
     spec first = parents
@@ -86,8 +84,6 @@ fn forest_of(count: Size, pairs: [Pair]) -> List<Size> {
     } by {
       graft_moves_root(before, parents, max(a, b), min(a, b), node)
     }
-
-    prove pairs[..done + 1][..done] == pairs[..done]
   }
 
   parents

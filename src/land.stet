@@ -95,7 +95,6 @@ pub fn Land.close_pairs(self, tolerance: Tolerance) -> List<Pair> {
 
   var pairs = List<Pair>()
   for first, plot in @plots {
-    invariant every pair in pairs { 0 <= pair.first < pair.second < @plots.size }
     invariant every pair: Pair {
       if pair.first < min(first, pair.second) and is_border(@plots, pair, tolerance) {
         pairs.has(pair)

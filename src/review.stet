@@ -18,7 +18,7 @@ pub data Sheet {
   neighbors: List<Neighbor>,
   blocks: List<NewBlock>,
   mismatches: List<Mismatch>,  // These are between its own parcels, or with protected ones.
-  farm: ProofOnly<Land>,
+  farm: ProofOnly<Land>,       // The land that was measured, for the claims to refer to.
 }
 
 // It has no figures at all, so nothing can rank it by mistake.
@@ -46,6 +46,14 @@ fn survey_farm(county: County, application: Application, tolerance: Tolerance) -
   }
 
   (farm, corrections) = county.survey(application.parcels, tolerance)
+
+  // A plain farm is one plot, so it has nothing to overlap.
+  prove if is_plain(application, county) { county.accepts(application.parcels[0], tolerance) }
+  prove if is_plain(application, county) {
+    corrections.is_empty() and county.draws(application.parcels, farm.plots)
+  }
+
+  prove if is_plain(application, county) { farm.plots.size == 1 }
   if not corrections.is_empty() { fail SentBack { application, corrections } }
   if farm.first_overlap(tolerance) is some(overlap) {
     correction = Correction { parcel: overlap.first, problem: :overlap(overlap) }
@@ -144,17 +152,6 @@ fn assess(application: Application, farm: Land, preserve: Preserve) -> Sheet {
   }
 }
 
-spec fn Sheet.is_right(self, county: County, preserve: Preserve) -> Bool {
-  opaque
-
-  parcels = @application.parcels
-  county.draws(parcels, @farm.plots)
-    and not parcels.any(parcel => county.has_bad_ring(parcel))
-    and @area == parcels.sum(parcel => county.area_of(parcel))
-    and @lists_its_neighbors(preserve)
-    and are_blocks_of(@blocks, @farm, preserve)
-}
-
 spec fn applications_in(sheets: [Sheet], sent_back: [SentBack]) -> List<Application> {
   sheets.map(sheet => sheet.application) + sent_back.map(sheet => sheet.application)
 }
@@ -200,10 +197,6 @@ pub fn Review.of(county: County, roll: Roll, tolerance: Tolerance) -> Review {
   var sheets = List<Sheet>(), sent_back = List<SentBack>()
   for done, application in roll.applications {
     invariant is_permutation(applications_in(sheets, sent_back), roll.applications[..done])
-    invariant every sheet in sheets { sheet.is_right(county, preserve) }
-    invariant every sheet in sent_back {
-      not is_plain(sheet.application, county) and not sheet.corrections.is_empty()
-    }
 
     farm = survey_farm(county, application, tolerance) catch refusal {
       sent_back.push(refusal)

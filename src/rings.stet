@@ -40,7 +40,17 @@ fn find_clash(edges: [Edge], index: Index, i: Size) -> Size? {
     every j in i + 1..edges.size { not clash(edges, i, j) }
   }
 
-  for j in index.meeting(edges[i].bounds()) {
+  nearby = index.meeting(edges[i].bounds())
+
+  // Only a nearby edge can clash.
+  prove every j in i + 1..edges.size {
+    if edges[i].meets(edges[j]) { nearby.has(j) }
+  }
+
+  for done, j in nearby {
+    // None of those that have been tried does.
+    invariant every tried in nearby[..done] { not clash(edges, i, tried) }
+
     if j <= i or not edges[i].meets(edges[j]) { continue }
     are_consecutive = j == i + 1 or (i == 0 and j == edges.size - 1)
     if not are_consecutive or edges[i].runs_along(edges[j]) { return j }

@@ -80,11 +80,4 @@ pub proof fn offsets_keep_order(edge: Edge, first: Point, second: Point) {
   claim if edge.dot(Edge { from: first, to: second }) >= 0 {
     offset_along(edge, first) <= offset_along(edge, second)
   }
-
-  whole = edge.dot(edge)
-  (a, b) =
-    (edge.dot(Edge { from: edge.from, to: first }), edge.dot(Edge { from: edge.from, to: second }))
-  if a <= b and whole > 0 {
-    mul_monotonic(a.clamp(0, whole), b.clamp(0, whole), edge.length())
-  }
 }

@@ -89,7 +89,6 @@ pub fn Index.new(take items: List<Bounds>) -> Index {
   claim result.items == old items
 
   entries = List.filled_by(items.size, position => Entry { bounds: items[position], position })
-  prove entries == numbered(items)
   Index { items, root: build(entries) }
 }
 

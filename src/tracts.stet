@@ -128,12 +128,6 @@ fn Tract.ring_near(self, position: Size, target: Bounds) -> List<Edge> {
 
   ring = @rings[position]
   near = ring.edges_near(target)
-  proof turning_keeps_bounds(ring.edges, position, ring, target)
-  proof permutation_map(
-    near,
-    edges_meeting(ring.edges, target),
-    edge => turned(edge, position, ring),
-  )
   near.map(edge => turned(edge, position, ring))
 }
 

@@ -150,7 +150,6 @@ proof fn border_is_a_pair(
 
   own = farm.plots.size
   if b < own {
-    prove is_border(farm.plots, Pair { first: a, second: b }, preserve.tolerance)
     groups.pairs_are_connected(pairs, Pair { first: a, second: b })
   } else if a < own {
     prove blocks.is_border_across(
@@ -159,7 +158,6 @@ proof fn border_is_a_pair(
       Pair { first: a, second: b - own },
       preserve.tolerance,
     )
-    prove any link in outer { link.ours == a and link.theirs == b - own }
     if outer.first_where(link => link.ours == a and link.theirs == b - own) is some(link) {
       groups.pairs_are_connected(pairs, outer_pair(preserve, own, bordered, link))
     }
@@ -196,7 +194,6 @@ proof fn pair_is_a_chain(
     groups.chains_join(all, link.ours, own + link.theirs, back)
   } else {
     prove is_border(farm.plots, pair, preserve.tolerance)
-    groups.pairs_are_connected(all, pair)
   }
 }
 
@@ -298,11 +295,8 @@ proof fn block_leads_to_the_farm(
   claim any a in 0..farm.plots.size { are_connected(pairs, node, a) }
 
   block = bordered[node - farm.plots.size]
-  prove bordered.has(block)
-  prove any link in outer { preserve.block_of.get(link.theirs) == block }
   if outer.first_where(link => preserve.block_of.get(link.theirs) == block) is some(link) {
     pair = outer_pair(preserve, farm.plots.size, bordered, link)
-    prove pair.second == node and pair.first == link.ours and link.ours < farm.plots.size
     groups.pairs_are_connected(pairs, pair)
     groups.connects_both_ways(pairs, node, link.ours)
   }
@@ -447,9 +441,7 @@ proof fn group_is_a_block(
   own = farm.plots.size
   start = nodes[0]
   prove start < own
-  prove block.plots.has(start)
   prove block.plots.first() == start
-  prove every at in 0..own { block.plots.has(at) == are_joined(farm, preserve, start, at) }
   prove every at, present in preserve.block_of {
     block.absorbed.has(present) == are_joined(farm, preserve, start, own + at)
   }

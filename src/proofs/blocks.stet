@@ -10,6 +10,8 @@ proof fn one_way_is_enough(joined: [Pair], plots: [Plot], tolerance: Tolerance, 
   claim are_connected(joined, a, b) == are_connected(all_borders(plots, tolerance), a, b)
 
   all = all_borders(plots, tolerance)
+
+  // Each list's pairs are chains of the other's.
   prove every pair in joined { are_connected(all, pair.first, pair.second) } by {
     groups.pairs_are_connected(all, pair)
   }
@@ -26,5 +28,7 @@ proof fn one_way_is_enough(joined: [Pair], plots: [Plot], tolerance: Tolerance, 
   }
 
   if are_connected(joined, a, b) { groups.chains_carry_over(joined, all, a, b, node => node) }
+
+  // And the same the other way.
   if are_connected(all, a, b) { groups.chains_carry_over(all, joined, a, b, node => node) }
 }

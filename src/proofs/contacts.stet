@@ -44,6 +44,4 @@ spec fn moved(lines: [Edge], others: [Edge], at: Int) -> Int {
 pub proof fn one_line_is_a_run(lines: [Edge], tolerance: Tolerance) {
   require lines.size > 0, max(lines[0].width(), lines[0].height()) >= 5 * tolerance
   claim has_long_run(lines, tolerance)
-
-  prove reaches_far(lines, 0, 0, tolerance)
 }

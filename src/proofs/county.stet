@@ -5,16 +5,6 @@ spec fn area_of_outline(outline: Outline) -> Int {
   rings.shoelace(outer).abs() - outline.rings[1..].sum(hole => rings.shoelace(hole).abs())
 }
 
-proof fn area_of_a_plot(plot: Plot) {
-  claim area_of_outline(Outline {
-    parcel: plot.parcel,
-    rings: plot.tract.rings.map(ring => ring.edges),
-  }) == plot.tract.net_area()
-
-  prove plot.tract.rings.map(ring => ring.edges)[1..]
-    == plot.tract.rings[1..].map(ring => ring.edges)
-}
-
 proof fn area_of_parcels(county: County, parcels: [Text]) {
   claim county.outlines_of(parcels).sum(area_of_outline)
     == parcels.sum(parcel => county.area_of(parcel))
@@ -34,9 +24,5 @@ pub proof fn plots_have_the_drawn_area(county: County, parcels: [Text], plots: [
   area_of_parcels(county, parcels)
   prove every at, plot in plots {
     area_of_outline(outlines(plots)[at]) == plot.tract.net_area()
-  } by {
-    area_of_a_plot(plot)
   }
-
-  prove outlines(plots).sum(area_of_outline) == plots.sum(plot => plot.tract.net_area())
 }

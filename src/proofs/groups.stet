@@ -167,10 +167,13 @@ pub proof fn order_is_ignored(pairs: [Pair], others: [Pair], a: Int, b: Int) {
     pairs_are_connected(others, pair)
   }
 
+  // And the same the other way.
   prove every pair in others { are_connected(pairs, pair.first, pair.second) } by {
     pairs_are_connected(pairs, pair)
   }
 
   if are_connected(pairs, a, b) { chains_carry_over(pairs, others, a, b, node => node) }
+
+  // Both ways again.
   if are_connected(others, a, b) { chains_carry_over(others, pairs, a, b, node => node) }
 }

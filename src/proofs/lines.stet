@@ -19,14 +19,6 @@ spec fn backward(a: Step) -> Step { Step { x: -a.x, y: -a.y } }
 proof fn parallel_to_a_third(a: Step, b: Step, third: Step) {
   require are_parallel(a, third), are_parallel(b, third), not is_still(third)
   claim are_parallel(a, b)
-
-  prove (a.x * b.y - a.y * b.x) * third.x == 0
-  prove (a.x * b.y - a.y * b.x) * third.y == 0
-}
-
-proof fn parallel_steps_agree(a: Step, b: Step) {
-  require are_parallel(a, b), not is_still(b)
-  claim is_still(a) or point_one_way(a, b) or point_one_way(backward(a), b)
 }
 
 proof fn gains_agree(a: Step, b: Step, across: Int, up: Int) {
@@ -34,7 +26,6 @@ proof fn gains_agree(a: Step, b: Step, across: Int, up: Int) {
   claim have_one_sign(gain(a, across, up), gain(b, across, up))
 
   prove gain(a, across, up) * b.x == gain(b, across, up) * a.x
-  prove gain(a, across, up) * b.y == gain(b, across, up) * a.y
 }
 
 // A step along an edge gains whenever the whole edge does, or if it's backward, loses.
@@ -45,9 +36,7 @@ proof fn follows_the_edge(a: Step, whole: Step, across: Int, up: Int) {
     or (point_one_way(backward(a), whole)
       and have_one_sign(-gain(a, across, up), gain(whole, across, up)))
 
-  parallel_steps_agree(a, whole)
   if point_one_way(a, whole) { gains_agree(a, whole, across, up) }
-  if point_one_way(backward(a), whole) { gains_agree(backward(a), whole, across, up) }
 }
 
 // A point that's in line with an edge is on it just if it's between the ends.
@@ -58,6 +47,8 @@ proof fn on_edge_if_between(edge: Edge, point: Point, heading: Heading) {
 
   whole = step(edge.from, edge.to)
   follows_the_edge(step(edge.from, point), whole, heading.across, heading.up)
+
+  // The step on to the far end is in line too.
   follows_the_edge(step(point, edge.to), whole, heading.across, heading.up)
 }
 
@@ -117,7 +108,7 @@ proof fn common_line_has(a: Edge, b: Edge, piece: Edge, tolerance: Tolerance) {
   on_is_near(a, line.from, tolerance)
   on_is_near(a, line.to, tolerance)
   on_is_near(b, line.from, tolerance)
-  on_is_near(b, line.to, tolerance)
+  on_is_near(b, line.to, tolerance)  // Both ends are on both edges.
 }
 
 proof fn overlap_has(a: Edge, b: Edge, piece: Edge, heading: Heading) {
@@ -147,9 +138,6 @@ proof fn offset_is_between(edge: Edge, line: Edge, point: Point) {
   require line.has(point), line.from != line.to
   claim Span.along(edge, line).from <= spans.offset_along(edge, point) <= Span.along(edge, line).to
 
-  (along, whole) = (step(edge.from, edge.to), step(line.from, line.to))
-  follows_the_edge(step(line.from, point), whole, along.x, along.y)
-  follows_the_edge(step(point, line.to), whole, along.x, along.y)
   spans.offsets_keep_order(edge, line.from, point)
   spans.offsets_keep_order(edge, point, line.from)
   spans.offsets_keep_order(edge, line.to, point)

@@ -5,7 +5,6 @@ proof fn picks_the_same_edges(edges: [Edge], items: [Bounds], found: [Size], tar
   require is_permutation(found, spatial.scan(items, target))
   claim is_permutation(found.map(i => edges.get(i) else edges[0]), edges_meeting(edges, target))
 
-  permutation_map(found, spatial.scan(items, target), i => edges.get(i) else edges[0])
   picks_from_a_prefix(edges, items, target, edges.size)
 }
 

@@ -5,11 +5,6 @@ proof fn finds_what_a_scan_does(items: [Bounds], entries: [Entry], target: Bound
   claim is_permutation(positions_meeting(entries, target), scan(items, target))
 
   permutation_filter(entries, numbered(items), entry => entry.bounds.meets(target))
-  permutation_map(
-    entries.filter(entry => entry.bounds.meets(target)),
-    numbered(items).filter(entry => entry.bounds.meets(target)),
-    entry => entry.position,
-  )
   scans_a_prefix(items, target, items.size)
 }
 

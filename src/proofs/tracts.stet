@@ -4,16 +4,6 @@ spec fn copies_near(rings: [Ring], position: Int, target: Bounds, edge: Edge) ->
   edges_meeting(turned_ring(rings, position), target).count_of(edge)
 }
 
-proof fn turning_keeps_bounds(edges: [Edge], position: Size, ring: Ring, target: Bounds) {
-  claim edges_meeting(edges, target).map(edge => turned(edge, position, ring))
-    == edges_meeting(edges.map(edge => turned(edge, position, ring)), target)
-  decreases edges.size
-
-  if edges.size > 0 {
-    turning_keeps_bounds(edges[..edges.size - 1], position, ring, target)
-  }
-}
-
 // A ring whose bounds miss the target has no edge that meets it.
 proof fn other_rings_have_none(tract: Tract, target: Bounds, edge: Edge, count: Int) {
   require 0 <= count <= tract.rings.size
