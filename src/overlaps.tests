@@ -70,3 +70,14 @@ test "a tract that's drawn in short edges overlaps its copy, but not the land ar
   expect find(tract(outline), tract(outline), tolerance) is not none
   expect find(tract(outline), tract("-99,-99 99,-99 99,99 -99,99 / {outline}"), tolerance) is none
 }
+
+test "neighbors don't overlap along a border that winds within the tolerance" {
+  winding = List.filled_by(21, i => " {10.0 + 0.4 * F64(i % 2)},{0.3 * F64(i)}").join("")
+  expect find(tract("0,6 0,0{winding}"), tract("20,6 20,0{winding}"), each(2, 100, 600, 1000))
+    is none
+}
+
+test "neighbors don't overlap at a spike that's narrower than the tolerance" {
+  spiked = "10,0 10,5 10.008,5.001 10,5.002 10,10"
+  expect not overlap("0,10 0,0 {spiked}", "20,10 20,0 {spiked}")
+}
