@@ -9,8 +9,9 @@ SPEC.md is a short brief, so these were decided without the owner.
    both in a CSV file, the roll. One application may cover several parcels.
 3. **How close is touching?** Rounding moves a corner off a slanted line that it lay on, so an exact
    test would lose real borders. A corner within 2 mm of a line is on it, and a contact under 1 cm
-   long is a corner. So a wedge of land between two parcels is a border where both ends of a stretch
-   of it are under 2 mm wide.
+   long is a corner, however many edges it's drawn in. So a wedge of land between two parcels is a
+   border where it's under 2 mm wide from one corner to another at least 1 cm on. For the same
+   reason, a border that's drawn in very short edges may run on past its end by about a tolerance.
 4. **Does land connect across a road, or between the separate pieces of one parcel?** No. Only a
    shared border connects, so a farm in two pieces may create two blocks.
 5. **What if two parcels overlap?** Within one farm, the application is sent back. Otherwise it's
@@ -38,6 +39,8 @@ SPEC.md is a short brief, so these were decided without the owner.
   with the first fault found in each such parcel.
 - A faulty or missing protected parcel is in no block, and every scored sheet warns of that.
 - A farm's boundary includes the rims of its holes, and leaves out the lines between its own parcels.
+- If a border's two sides aren't drawn quite alike, its length is the shorter side's. Frontage is
+  measured on the farm's side, so it may differ a little from the sum of its borders.
 - Overlapping land doesn't make two parcels neighbors, and counts twice in a block that has both.
 - A gap of up to 10 cm that costs a meter or more of border gets a warning, and isn't counted.
 - For a farm that would be in several blocks, the summary and the ranking use the largest. Farms

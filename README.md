@@ -35,27 +35,53 @@ application, and that column is optional.
 
 It exits with 0 if all is well, 1 if the report has a correction or a warning in it, 2 if the input
 can't be used, and 3 if the report couldn't be written. A map of 40,000 parcels takes about two
-seconds. One of a million, half of them on the roll, took 45 seconds and 700 MB.
+seconds. One of a million, half of them on the roll, took about 50 seconds and 730 MB.
 
 ## What's proved
-These hold for outlines as they are on the grid.
+The proofs begin with the features and the roll as they've been read, and end with the sheets'
+figures before they're printed. They're about outlines as they are on the grid, and say nothing of a
+run that crashes. Most are in one place, as the claims of `Review.of` in src/review.stet.
 
+- **Applications.** Each is either scored or sent back with a reason, once. A scored farm's land is
+  just its parcels' polygons on the map, with none lost and none added.
 - **Self-crossing outlines.** A ring is accepted exactly when it's closed, has at least three edges,
-  and no two of them meet except where one ends and the next begins. Land can only be made of such
-  rings. Turning points into edges, and deciding whether two given edges meet, are only tested.
-- **Holes.** A piece of land's area is its outer ring's less every hole's, by the shoelace formula,
-  whichever way the rings run. Checking that the holes lie inside it and apart is only tested.
-- **Corners.** Every border has a stretch at least five tolerances long, whose two ends both lie on
-  both of its edges. Deciding whether a point is on an edge, and picking the two parcels' edges, are
-  only tested.
-- **Either side.** Two edges share the very same line, whichever is taken first. That a whole
-  border is found, and adds up to the same length from either side, is only tested.
+  and no two of them meet except where one ends and the next begins. Edges that have any point in
+  common are found to meet. If any ring of any of its parcels is refused, an application gets no
+  score. One that's a single parcel of a single sound ring always gets one. That other sound farms
+  are scored, that edges which are apart aren't said to meet, and that an edge is caught doubling
+  back on the one before, are only tested.
+- **Holes.** The area on a sheet is that of its parcels' outer rings less every hole's, by the
+  shoelace formula, whichever way the rings run. Checking that holes lie inside their land and apart,
+  and that pieces don't overlap, is only tested.
+- **Corners.** Two pieces of land are neighbors exactly when the lines that their edges share have an
+  unbroken run five tolerances long. If they come within the tolerance only at one spot that's
+  smaller than that, they never are. A sheet lists every protected neighbor, and no other. Deciding
+  whether a point is within the tolerance of an edge is only tested.
+- **Whole borders.** No two edges that share a line are passed over. A border's length is all of the
+  outline that's beside such lines, with no part counted twice, on whichever side has less. Where two
+  facing edges lie exactly along each other, the whole of that is counted, wherever their corners
+  are. That it's also so across rounding or a gap within the tolerance is only tested, and so is
+  which way an edge faces.
+- **Either side.** Whichever of two pieces of land is taken first, they have a border of the same
+  length, or none. Adding up the pieces' borders for a neighbor's row on a sheet is only tested.
+- **Blocks.** Two pieces of protected land are in one block exactly when a chain of neighbors connects
+  them. Each piece of a farm is in just one of its new blocks, which has exactly the farm's land and
+  the protected land that such a chain connects to it. No other applicant is part of a chain. Every
+  block's area is the sum of its pieces', without their holes. The protected land is every protected
+  parcel that isn't reported as left out.
 - **Frontage** is never more than the farm's boundary, and a part of an edge that's marked twice
   counts once. The score is their ratio, to the nearest tenth of a percent. Marking the right parts
   is only tested.
-- As many sheets are worked out, scored or sent back, as there are applications.
 
 ## What's only tested
-The rest is only tested: reading GML (in Python, in a sandbox) and the roll, rounding, lengths,
-overlaps and gaps, blocks, ranking and the report's text. Borders and blocks are compared with simple
-models on generated maps, and with known answers on large maps that are turned at an angle.
+The rest is only tested: reading GML (in Python, in a sandbox) and the roll, rounding, an edge's length
+and the distance along it, overlaps and gaps, the list of a block's parcels, ranking, the report's
+text and the exit code.
+
+- Whole reviews are compared with a model that counts tiles, on generated counties with holes, several
+  pieces, slanted lines, corners in the middle of a neighbor's edge, and outlines that cross
+  themselves (src/sheets.tests).
+- Borders are compared with known lengths at any tolerance, with edges from a millimeter long, at
+  many slopes, across gaps and after rounding (src/borders.tests).
+- The built program is run on large maps with known answers, which are turned at an angle
+  (test/large.py).
