@@ -116,3 +116,10 @@ test "damaged input is read or refused, and never panics" (position: u16, new_by
   features = reader.finish() catch _ { return }
   expect features.size <= 1
 }
+
+test "a piece that's inside something called a collection isn't lost" {
+  piece = polygon(triangle_ring)
+  group =
+    "<g:GeometryCollection><g:geometryMember>{piece}</g:geometryMember></g:GeometryCollection>"
+  expect shape_of(piece + group) is :drawn([_, _])
+}
