@@ -123,3 +123,23 @@ test "a piece that's inside something called a collection isn't lost" {
     "<g:GeometryCollection><g:geometryMember>{piece}</g:geometryMember></g:GeometryCollection>"
   expect shape_of(piece + group) is :drawn([_, _])
 }
+
+// A county names its own elements, and may use any word that GML does.
+test "every feature is read with all of its pieces, whatever the elements around them are called" {
+  names = ["Parcel", "TaxCollection", "FeatureCollection"]
+  (kind, property, inner) = (each(names), each(names), each("part", "member", "featureMember"))
+  piece = polygon(triangle_ring)
+  shapes = "<{property}><{inner}>{piece}</{inner}></{property}><shape>{piece}</shape>"
+  members = "<member><{kind} g:id='a'><PIN>é</PIN>{shapes}</{kind}></member>".repeat(2)
+  xml = collection(
+    each(
+      members,
+      "<member><ParcelCollection>{members}</ParcelCollection></member>",
+      "<additionalObjects><SimpleFeatureCollection>{members}</SimpleFeatureCollection></additionalObjects>",
+    )
+  )
+
+  both: Shape = :drawn(List.filled(2, Polygon { rings: [triangle] }))
+  expect read_xml(xml).map(feature => feature.shape) == [both, both]
+  expect read_xml(xml, id_field: "PIN").map(feature => feature.shape) == [both, both]
+}
