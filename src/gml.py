@@ -138,12 +138,17 @@ def read_id(element, field):
     return None
 
 
+# Where an element is. A member holds features, and a detail is anywhere below a feature or a boundedBy.
+OUTSIDE, MEMBER, FEATURE, DETAIL = "outside", "member", "feature", "detail"
+
+
 class Reader:
     def __init__(self, id_field, wanted):
         self.id_field = id_field
         self.wanted = set(wanted)
         self.parser = ElementTree.XMLPullParser(["start", "end"])
         self.open_elements = []
+        self.roles = []
         self.default_system = None
         self.features = []
 
@@ -167,25 +172,35 @@ class Reader:
 
         for event, element in events:
             if event == "start":
+                self.roles.append(self.role_of(element) if self.roles else OUTSIDE)
                 self.open_elements.append(element)
             else:
                 self.open_elements.pop()
-                self.end_element(element)
+                self.end_element(element, self.roles.pop())
 
-    def is_collection(self, element):
-        return element is self.open_elements[0] or element.tag.endswith("Collection")
+    def is_in_collection(self):
+        """Whether the innermost open element may have members. A feature may itself be a collection."""
+        if self.roles[-1] == DETAIL:
+            return False
+        return len(self.roles) == 1 or self.open_elements[-1].tag.endswith("Collection")
 
-    def end_element(self, element):
-        parents = self.open_elements
-        if len(parents) >= 2 and local_name(parents[-1].tag) in MEMBER_NAMES and self.is_collection(parents[-2]):
+    def role_of(self, element):
+        outer_role = self.roles[-1]
+        if outer_role == MEMBER:
+            return FEATURE
+        if self.is_in_collection() and local_name(element.tag) in MEMBER_NAMES:
+            return MEMBER
+        return OUTSIDE if outer_role == OUTSIDE and local_name(element.tag) != "boundedBy" else DETAIL
+
+    def end_element(self, element, role):
+        if role == FEATURE:
             feature_id = read_id(element, self.id_field)
             if feature_id in self.wanted:
                 self.features.append(read_feature(element, feature_id, self.default_system))
-        elif parents and self.is_collection(parents[-1]):
-            if local_name(element.tag) == "boundedBy":
-                self.default_system = envelope_system(parents[-1])
-        else:
-            return
 
-        # Forget what has been read, so that memory doesn't grow with the file.
-        parents[-1].remove(element)
+        if role == DETAIL:
+            if self.is_in_collection() and local_name(element.tag) == "boundedBy":
+                self.default_system = envelope_system(self.open_elements[-1])
+        elif self.open_elements:
+            # Forget what has been read, so that memory doesn't grow with the file.
+            self.open_elements[-1].remove(element)
