@@ -143,3 +143,21 @@ test "every feature is read with all of its pieces, whatever the elements around
   expect read_xml(xml).map(feature => feature.shape) == [both, both]
   expect read_xml(xml, id_field: "PIN").map(feature => feature.shape) == [both, both]
 }
+
+test "a piece that can't be read isn't passed over" {
+  corners = "<g:posList>9 0 12 0 12 3</g:posList>"
+  compact =
+    "<ce:SimplePolygon xmlns:ce='http://www.opengis.net/gml/3.3/ce'>{corners}</ce:SimplePolygon>"
+  pieces = "<g:surfaceMembers>{polygon(triangle_ring)}{compact}</g:surfaceMembers>"
+  expect shape_of("<g:MultiSurface>{pieces}</g:MultiSurface>") is :unreadable(_)
+
+  linked = "<member><Parcel g:id='a'><shape xlink:href='#b'/></Parcel></member>"
+  expect read_xml(collection(linked))[0].shape is :unreadable(_)
+}
+
+test "a link to a deed isn't taken for a link to geometry" {
+  details =
+    "<g:descriptionReference xlink:href='deed.html'/><shape>{polygon(triangle_ring)}</shape>"
+  expect read_xml(collection("<member><Parcel g:id='a'>{details}</Parcel></member>"))[0].shape
+    == :drawn([Polygon { rings: [triangle] }])
+}
