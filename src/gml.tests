@@ -161,3 +161,57 @@ test "a link to a deed isn't taken for a link to geometry" {
   expect read_xml(collection("<member><Parcel g:id='a'>{details}</Parcel></member>"))[0].shape
     == :drawn([Polygon { rings: [triangle] }])
 }
+
+const corner_list = "<g:posList>9 0 12 0 12 3 9 0</g:posList>"
+
+// The shape of a feature with these properties, in a county that has a namespace or hasn't.
+fn shape_with(properties: Str) -> Shape {
+  xml = collection("<member><Parcel g:id='a'>{properties}</Parcel></member>")
+  read_xml(each(xml, xml.replace(`xmlns="urn:county"`, "")))[0].shape
+}
+
+fn property(name: Str, content: Str) -> Text { "<{name}>{content}</{name}>" }
+
+test "whatever may be land is either read or sent back" {
+  known = polygon(triangle_ring)
+  piece = each(
+    "<ce:SimplePolygon xmlns:ce='http://www.opengis.net/gml/3.3/ce'>{corner_list}</ce:SimplePolygon>",
+    "<x:Patch xmlns:x='urn:other'><g:exterior>{triangle_ring}</g:exterior></x:Patch>",
+    "<g:Surface><g:patches><g:Cone><g:rows><g:Row>{corner_list}</g:Row></g:rows></g:Cone></g:patches></g:Surface>",
+    "<g:OrientableSurface><g:baseSurface xlink:href='#b'/></g:OrientableSurface>",
+    "<g:MultiPolygon><g:polygonMember xlink:href='#b'/></g:MultiPolygon>",
+    "<MultiSurface xmlns=''><surfaceMember xlink:href='#b'/></MultiSurface>",
+    known.replace("</g:Polygon>", "<g:interior xlink:href='#b'/></g:Polygon>"),
+    polygon("<g:Ring><g:curveMember xlink:href='#b'/></g:Ring>"),
+  )
+  properties = each(
+    property("shape", piece),
+    property("shape", known) + property("annex", piece),
+    property("shape", property("g:MultiGeometry", property("g:geometryMembers", known + piece))),
+    "<shape xlink:href='#b'/><label><g:Point><g:pos>1 1</g:pos></g:Point></label>",
+    "<g:extentOf xlink:href='#b'/>" + property("shape", known),
+  )
+  expect shape_with(properties) is :unreadable(_)
+}
+
+test "whatever isn't land changes nothing" {
+  label = each(
+    "<g:description xlink:href='deed.html'/>",
+    "<g:descriptionReference xlink:href='deed.html'/>",
+    "<g:metaDataProperty xlink:href='survey.xml'/>",
+    "<g:metaDataProperty><survey><by xlink:href='#b'/></survey></g:metaDataProperty>",
+    "<g:name>Oak</g:name>",
+  )
+  other = each(
+    "<owner xlink:href='#b'/>",
+    "<coordinates>40.1,-76.3</coordinates>",
+    "<g:boundedBy><g:Envelope><g:pos>0 0</g:pos><g:pos>4 4</g:pos></g:Envelope></g:boundedBy>",
+    "<label><g:Point><g:pos>1 1</g:pos></g:Point></label>",
+    "<lane><g:LineString>{corner_list}</g:LineString></lane>",
+    "<lane><g:Curve><g:segments><g:Arc>{corner_list}</g:Arc></g:segments></g:Curve></lane>",
+    "<wells><g:MultiPoint><g:pointMember xlink:href='#b'/></g:MultiPoint></wells>",
+  )
+  labeled = polygon(triangle_ring).replace("<g:exterior>", "{label}<g:exterior>")
+  expect shape_with(label + other + property("shape", labeled))
+    == :drawn([Polygon { rings: [triangle] }])
+}
