@@ -32,7 +32,9 @@ SPEC.md is a short brief, so these were decided without the owner.
 - A parcel that's on the roll twice, or has an unknown status, stops the run. So does a map that has
   none of the roll's parcels, or has them in two coordinate systems.
 - Features with the same id are pieces of one parcel. All of their polygons count, and any points,
-  lines and heights are ignored.
+  lines and heights are ignored. A surface that can't be read, or a feature that has a link and no
+  polygon, makes its parcel faulty. Beside a polygon, a link in one of the county's own properties
+  is taken not to be land.
 - Outlines are checked after rounding, and exactly. A ring may not touch itself or double back. A
   hole may touch other rings at single points, unless that cuts the land apart.
 - If any parcel of an application is faulty or isn't on the map, the whole application is sent back,

@@ -9,7 +9,12 @@ MEMBER_NAMES = {"featureMember", "featureMembers", "member"}
 POLYGON_NAMES = {"Polygon", "PolygonPatch", "Rectangle", "Triangle"}
 LINE_NAMES = {"LinearRing", "LineString", "LineStringSegment"}
 LINE_GROUP_NAMES = {"Ring", "curveMember", "Curve", "CompositeCurve", "segments"}
-LABEL_NAMES = {"name", "description", "identifier"}
+LABEL_NAMES = {"name", "description", "descriptionReference", "identifier", "metaDataProperty"}
+PIECE_NAMES = {"surfaceMember", "polygonMember", "geometryMember", "baseSurface"}
+OUTLINE_NAMES = {"exterior", "outerBoundaryIs", "posList", "pos", "coordinates", "coord"}
+LANDLESS_NAMES = LINE_NAMES | LINE_GROUP_NAMES | LABEL_NAMES | {
+    "Point", "MultiPoint", "MultiCurve", "MultiLineString", "boundedBy", "Envelope", "Box",
+}
 LINK = "{http://www.w3.org/1999/xlink}href"
 
 # Python's float also takes "nan", "1_0" and other scripts' digits.
@@ -32,6 +37,12 @@ def gml_name(element):
 
 def contents(element):
     return [child for child in element if gml_name(child) not in LABEL_NAMES]
+
+
+def refuse_link(element):
+    """Passing over a link would silently lose a hole, or a piece of the parcel."""
+    if LINK in element.attrib and len(element) == 0:
+        raise Unreadable("links to geometry elsewhere, which isn't supported")
 
 
 def read_position(words):
@@ -68,6 +79,7 @@ def read_positions(element, dimension):
 
 def read_line(element, dimension):
     """Returns the positions along a ring, or along one of the lines that make one up."""
+    refuse_link(element)
     name, dimension = gml_name(element), element.get("srsDimension", dimension)
     if name in LINE_NAMES:
         return [position for child in contents(element) for position in read_positions(child, dimension)]
@@ -86,6 +98,7 @@ def read_line(element, dimension):
 def read_polygon(element, dimension):
     outer, holes = [], []
     for boundary in contents(element):
+        refuse_link(boundary)
         name = gml_name(boundary)
         if name not in ("exterior", "outerBoundaryIs", "interior", "innerBoundaryIs"):
             raise Unreadable(f"uses {local_name(boundary.tag)}, which isn't supported")
@@ -102,7 +115,16 @@ def find_polygons(element, dimension="2", system=None):
     if gml_name(element) in POLYGON_NAMES:
         yield read_polygon(element, dimension), system
         return
+
     for child in element:
+        # A name with no namespace may be the county's own, such as a link to an owner.
+        name, is_surely_gml = gml_name(child), child.tag.startswith(GML_NAMESPACES)
+        if name in LANDLESS_NAMES:
+            continue
+        if is_surely_gml or name in PIECE_NAMES:
+            refuse_link(child)
+        if is_surely_gml and name in OUTLINE_NAMES:
+            raise Unreadable(f"uses {local_name(element.tag)}, which isn't supported")
         yield from find_polygons(child, dimension, system)
 
 
@@ -114,10 +136,11 @@ def envelope_system(element):
 
 def read_feature(element, feature_id, default_system):
     try:
-        # Passing over a link would silently lose a hole, or a piece of the parcel.
-        if any(gml_name(each) and LINK in each.attrib and len(each) == 0 for each in element.iter()):
-            raise Unreadable("links to geometry elsewhere, which isn't supported")
         found = list(find_polygons(element, system=envelope_system(element) or default_system))
+        if not found:
+            # Any of the county's own properties may be the one that has its outline.
+            for each in element.iter():
+                refuse_link(each)
     except Unreadable as reason:
         return Feature(feature_id, [], Shape.unreadable(str(reason)))
     except RecursionError:
