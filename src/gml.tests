@@ -215,3 +215,8 @@ test "whatever isn't land changes nothing" {
   expect shape_with(label + other + property("shape", labeled))
     == :drawn([Polygon { rings: [triangle] }])
 }
+
+test "a county's own id attribute isn't taken for the gml:id" {
+  xml = collection("<member><P id='é' g:id='a'/></member>")
+  expect read_xml(xml).map(feature => feature.id) == ["a"]
+}
