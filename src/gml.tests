@@ -220,3 +220,15 @@ test "a county's own id attribute isn't taken for the gml:id" {
   xml = collection("<member><P id='é' g:id='a'/></member>")
   expect read_xml(xml).map(feature => feature.id) == ["a"]
 }
+
+// The order of attributes means nothing in XML.
+test "a feature's id doesn't depend on the order of its attributes" {
+  (field, right, wrong) = each(
+    ("", "g:id", each("fid", "id", "xml:id")),
+    ("", "fid", each("id", "xml:id")),
+    ("id", "id", each("g:id", "fid")),
+  )
+  attributes = each("{right}='a' {wrong}='é'", "{wrong}='é' {right}='a'")
+  xml = collection("<member><P {attributes}/></member>", version: each("", "/3.2"))
+  expect read_xml(xml, if field == "" { none } else { field }).map(feature => feature.id) == ["a"]
+}
