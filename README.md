@@ -30,7 +30,7 @@ application, and that column is optional.
 | Option | Meaning |
 |-|-|
 | `--units` | The map's unit: `meters`, `feet` or `survey-feet`. It's required, since a wrong guess would spoil every figure. Areas are in hectares for meters, and otherwise in acres. |
-| `--id-field NAME` | The property or attribute that has a parcel's id. The default is its `gml:id` or `fid`. |
+| `--id-field NAME` | The property or attribute that has a parcel's id. The default is its `gml:id`, or else its `fid`. |
 | `--tolerance MM` | How far a corner may be from a line and still be on it. The default is 2. Use 20 for a map that's only given to the centimeter. A contact shorter than five times this is a corner. |
 
 It exits with 0 if all is well, 1 if the report has a correction or a warning in it, 2 if the input

@@ -15,6 +15,7 @@ OUTLINE_NAMES = {"exterior", "outerBoundaryIs", "posList", "pos", "coordinates",
 LANDLESS_NAMES = LINE_NAMES | LINE_GROUP_NAMES | LABEL_NAMES | {
     "Point", "MultiPoint", "MultiCurve", "MultiLineString", "boundedBy", "Envelope", "Box",
 }
+ID_NAMES = [namespace + "id" for namespace in GML_NAMESPACES] + ["fid"]
 LINK = "{http://www.w3.org/1999/xlink}href"
 
 # Python's float also takes "nan", "1_0" and other scripts' digits.
@@ -155,6 +156,11 @@ def read_id(element, field):
         for child in element:
             if local_name(child.tag) == field:
                 return (child.text or "").strip()
+    for name in ID_NAMES if field is None else (field,):
+        if name in element.attrib:
+            return element.get(name).strip()
+
+    # Failing that, the attribute may be in any namespace.
     for name, value in element.attrib.items():
         if local_name(name) in (("id", "fid") if field is None else (field,)):
             return value.strip()
