@@ -70,3 +70,14 @@ test "a wider tolerance finds the border on a coarse map" with scenarios {
     expect run_command("{usual} --tolerance 20").stdout.contains("joins B1 + B2")
   })
 }
+
+test "a map in Mercator is refused, wherever and however it says so" with scenarios {
+  (named, renamed) = each(
+    ("EPSG:2272", "urn:ogc:def:crs,crs:EPSG::3857,crs:EPSG::5703"),
+    ("<gml:posList>", "<gml:posList srsName='EPSG:3857'>"),
+  )
+  with_tool(() => {
+    write_file("map", sample_map.replace(named, renamed))
+    expect run_command(usual).stderr.contains("the map is in Mercator")
+  })
+}

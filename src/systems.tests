@@ -25,3 +25,8 @@ test "degrees and Mercator are refused" {
 test "degrees are recognized without a name" {
   expect check([feature("a", "-76.3,40.1 -76.29,40.1 -76.29,40.11")]) fails :degrees
 }
+
+test "one stray corner doesn't hide that a map is in degrees" {
+  field = feature("a", "-76.3,40.1 -76.29,40.1 -76.29,40.11")
+  expect check([field, field, feature("b", "-76.3,40.1 -76.29,40.1 0,0")]) fails :degrees
+}
