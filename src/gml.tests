@@ -232,3 +232,22 @@ test "a feature's id doesn't depend on the order of its attributes" {
   xml = collection("<member><P {attributes}/></member>", version: each("", "/3.2"))
   expect read_xml(xml, if field == "" { none } else { field }).map(feature => feature.id) == ["a"]
 }
+
+// From the outside in: two collections, the feature, its surface, polygon, ring and positions.
+test "a polygon is in the nearest coordinate system that's named" (is_named: [Bool; 7]) {
+  names = List.filled_by(7, level => if is_named[level] { "srsName='{level}'" } else { "" })
+  bounds = names.map(
+    name => property("g:boundedBy", if name == "" { "<g:Null/>" } else { "<g:Envelope {name}/>" })
+  )
+  ring = "<g:LinearRing {names[5]}><g:posList {names[6]}>0 0 4 0 4 3 0 0</g:posList></g:LinearRing>"
+  surface = "<g:MultiSurface {names[3]}>{property("g:surfaceMember", polygon(ring, names[4]))}</g:MultiSurface>"
+  parcel = "<member><Parcel g:id='a'>{bounds[2]}<shape>{surface}</shape></Parcel></member>"
+
+  // Another collection comes first, and its system is no concern of this one's.
+  members = ["<g:boundedBy><g:Envelope srsName='other'/></g:boundedBy>", bounds[1] + parcel].map(
+    content => property("member", property("FeatureCollection", content))
+  )
+  systems = read_xml(collection(bounds[0] + members.join("")))[0].systems
+  expect systems.last() == is_named.find_last_where(named => named).map(level => "{level}")
+  expect not systems.has("other")
+}
