@@ -111,10 +111,12 @@ def read_polygon(element, dimension):
 
 
 def find_polygons(element, dimension="2", system=None):
-    """Yields each polygon at or below the element, with the name of its coordinate system."""
+    """Yields each polygon at or below the element, with the names of its coordinate system."""
     dimension, system = element.get("srsDimension", dimension), element.get("srsName", system)
     if gml_name(element) in POLYGON_NAMES:
-        yield read_polygon(element, dimension), system
+        # Its rings and their positions may each name one too.
+        names = [each.get("srsName") for each in element.iter() if each.get("srsName")]
+        yield read_polygon(element, dimension), names or [system]
         return
 
     for child in element:
@@ -147,7 +149,7 @@ def read_feature(element, feature_id, default_system):
     except RecursionError:
         return Feature(feature_id, [], Shape.unreadable("is nested too deeply"))
 
-    systems = [system for _, system in found if system]
+    systems = [name for _, names in found for name in names if name]
     return Feature(feature_id, systems, Shape.drawn([polygon for polygon, _ in found]))
 
 
@@ -178,7 +180,7 @@ class Reader:
         self.parser = ElementTree.XMLPullParser(["start", "end"])
         self.open_elements = []
         self.roles = []
-        self.default_system = None
+        self.envelope_systems = {}  # For each open collection that has an envelope.
         self.features = []
 
     @staticmethod
@@ -221,15 +223,20 @@ class Reader:
             return MEMBER
         return OUTSIDE if outer_role == OUTSIDE and local_name(element.tag) != "boundedBy" else DETAIL
 
+    def default_system(self):
+        """That of the innermost open collection that names one."""
+        return next(filter(None, map(self.envelope_systems.get, reversed(self.open_elements))), None)
+
     def end_element(self, element, role):
         if role == FEATURE:
             feature_id = read_id(element, self.id_field)
             if feature_id in self.wanted:
-                self.features.append(read_feature(element, feature_id, self.default_system))
+                self.features.append(read_feature(element, feature_id, self.default_system()))
 
         if role == DETAIL:
             if self.is_in_collection() and local_name(element.tag) == "boundedBy":
-                self.default_system = envelope_system(self.open_elements[-1])
+                self.envelope_systems[self.open_elements[-1]] = envelope_system(self.open_elements[-1])
         elif self.open_elements:
             # Forget what has been read, so that memory doesn't grow with the file.
+            self.envelope_systems.pop(element, None)
             self.open_elements[-1].remove(element)

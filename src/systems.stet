@@ -12,11 +12,20 @@ const geographic_codes: List<Text> = [
 // These are in meters, but they stretch areas by 70% at the latitude of Philadelphia.
 const mercator_codes: List<Text> = ["3857", "3785", "3395", "900913", "102100", "102113"]
 
-const separators = ascii_set(":/#")
+const path_marks = ascii_set(":/#")
+const punctuation = ascii_set(":/#,+.&")
 
 // EPSG:2272, urn:ogc:def:crs:EPSG::2272 and a URL that ends in 2272 all name one system.
 fn code_of(name: Str) -> Text {
-  (name.split_in(separators).last() else name).trim().upper_ascii()
+  upper = name.trim().upper_ascii()
+  epsg_code(upper) else (upper.split_in(path_marks).last() else upper).trim()
+}
+
+// A version may come before the code, in shorter numbers, and a system for heights after it.
+fn epsg_code(name: Str) -> Str? {
+  rest = try name.cut_text("EPSG").1
+  rest.split_in(punctuation)
+    .first_where(word => word.size >= 4 and word.bytes.all(c => c.is_digit()))
 }
 
 // In meters or feet, this would be a ring at the very origin of the map, and too small to stand in.
@@ -37,6 +46,7 @@ pub fn check(features: [Feature]) {
   if codes.any(code => mercator_codes.has(code)) { fail Unsuitable.mercator }
   if codes is [first, second, ..] { fail Unsuitable.mixed(first, second) }
 
+  // A ring with a stray corner doesn't look like degrees, so most of them are enough.
   rings = features.flat_map(outer_rings)
-  if not rings.is_empty() and rings.all(looks_like_degrees) { fail Unsuitable.degrees }
+  if 2 * rings.count(looks_like_degrees) > rings.size { fail Unsuitable.degrees }
 }
