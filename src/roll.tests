@@ -24,3 +24,19 @@ test "a doubtful roll is refused" {
   )
   expect Roll.read(text) fails BadRoll { .. }
 }
+
+fn parcels_by_farm(text: Str) -> List<List<Text>> {
+  Roll.read(text).applications.map(application => application.parcels)
+}
+
+test "a parcel with no farm isn't put in a farm that's named like its id" {
+  expect parcels_by_farm("parcel,status,farm\n12,applicant,\n40,applicant,12\n") == [["12"], ["40"]]
+}
+
+test "a farm isn't split by a capital letter" {
+  text = each(
+    "parcel,status,Farm\n1,applicant,Oak\n2,applicant,Oak\n",
+    "parcel,status,farm\n1,applicant,Oak\n2,applicant,OAK\n",
+  )
+  expect parcels_by_farm(text) == [["1", "2"]]
+}
