@@ -40,3 +40,32 @@ test "a farm isn't split by a capital letter" {
   )
   expect parcels_by_farm(text) == [["1", "2"]]
 }
+
+// Each list has the ways that one name may be typed. The first is no name, and two are parcels'
+// ids.
+const spellings: List<List<Text>> = [
+  ["", " "],
+  ["0", " 0"],
+  ["1"],
+  ["Oak", "OAK", "oak\u{a0}"],
+  ["Caf\u{e9}", "Cafe\u{301}"],
+  ["Cafe"],
+]
+
+type Farm = Int where 0 <= it < 6
+
+test "two parcels are in one application just if both name the same farm" (rows: List<(Farm, u8)>) {
+  var text = each("parcel,status,farm,x,X\n", "Parcel, STATUS , Farm ,,\n")
+  for parcel, (farm, way) in rows {
+    text.add("{parcel},applicant,{spellings[farm][Int(way) % spellings[farm].size]},,\n")
+  }
+
+  found = parcels_by_farm(text)
+  expect found.sum(parcels => parcels.size) == rows.size
+  for a, (first, _) in rows {
+    for b, (second, _) in rows {
+      expect found.any(parcels => parcels.has("{a}") and parcels.has("{b}"))
+        == (a == b or (first == second and first != 0))
+    }
+  }
+}
