@@ -29,6 +29,9 @@ SPEC.md is a short brief, so these were decided without the owner.
 
 ## Other rules
 - Only the parcels on the roll are checked. Ids match exactly, apart from spaces around them.
+- Headings, statuses and farms' names match whatever their case, and a farm is shown as it's first
+  spelled. A parcel with no farm is an application by itself, under its id. Any other column is
+  ignored, even one that's headed `farm name`.
 - A parcel that's on the roll twice, or has an unknown status, stops the run. So does a map that has
   none of the roll's parcels, or has them in two coordinate systems.
 - Features with the same id are pieces of one parcel. All of their polygons count, and any points,

@@ -12,11 +12,37 @@ Row is csv.Csv
 
 type Status = protected | applicant
 
+// A parcel that names no farm applies alone, even if some farm's name is the same as its id.
+type Applicant = farm(Text) | parcel(Text)
+
+// The board's other columns keep their headings, which may differ only in case.
+fn column_name(heading: Str) -> Text {
+  name = unicode.name_key(heading)
+  if name is "parcel" | "status" | "farm" { name } else { heading }
+}
+
+fn read_rows(text: Str) -> List<Row> {
+  options = csv.RecordOptions { allow_missing: ["farm"], trim_cells: true }
+  var reader = csv.named_reader(text, ','), rows = List<Row>()
+  reader.rename_columns(column_name)
+  for name in ["parcel", "status"] {
+    if not reader.names.has(name) { fail BadRoll { message: "there's no column named {name}" } }
+  }
+
+  while reader.next() { rows.push(reader.decode<Row>(options)) }
+  rows
+}
+
 // Applicants' rows that name the same farm are one application.
 pub fn Roll.read(text: Str) -> Roll {
-  options = csv.RecordOptions { allow_missing: ["farm"], trim_cells: true }
-  rows = csv.decode<Row>(text, ',', options) catch e { fail BadRoll { message: "{e}" } }
-  var seen = Set<Text>(), protected = List<Text>(), farms = Map<Text, List<Text>>()
+  rows = read_rows(text) catch e {
+    fail match e {
+      BadRoll(problem) => problem
+      else => BadRoll { message: "{e}" }
+    }
+  }
+
+  var seen = Set<Text>(), protected = List<Text>(), applications = Map<Applicant, Application>()
   for row in rows {
     if row == Row { parcel: "", status: "" } { continue }  // A spreadsheet's blank row.
     parcel = unicode.trim(row.parcel)
@@ -25,15 +51,23 @@ pub fn Roll.read(text: Str) -> Roll {
 
     status = Status.from_name(unicode.trim(row.status).lower_ascii())
       else fail BadRoll { message: "the status of parcel {parcel} must be protected or applicant" }
-    farm = unicode.trim(row.farm)
     match status {
       :protected => protected.push(parcel)
-      :applicant =>
-        farms.get_or_insert(if farm.is_empty() { parcel } else { farm }, []).push(parcel)
+      :applicant => {
+        name = unicode.trim(row.farm)
+        (applicant, farm) = if name.is_empty() {
+          (Applicant.parcel(parcel), parcel)
+        } else {
+          (Applicant.farm(unicode.name_key(name)), name)
+        }
+
+        applications.get_or_insert(applicant, Application { farm, parcels: [] }).parcels
+          .push(parcel)
+      }
     }
   }
 
-  Roll { protected, applications: farms.map((farm, parcels) => Application { farm, parcels }) }
+  Roll { protected, applications: applications.values() }
 }
 
 pub fn Roll.parcels(self) -> List<Text> {

@@ -20,6 +20,8 @@ test "a doubtful roll is refused" {
     "parcel,status\n1,preserved\n",
     "parcel,status\n ,protected\n",
     "parcel\n1\n",
+    "parcel\n",
+    "",
     "parcel,status\n\"1,protected\n",
   )
   expect Roll.read(text) fails BadRoll { .. }
