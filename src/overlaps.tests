@@ -81,3 +81,9 @@ test "neighbors don't overlap at a spike that's narrower than the tolerance" {
   spiked = "10,0 10,5 10.008,5.001 10,5.002 10,10"
   expect not overlap("0,10 0,0 {spiked}", "20,10 20,0 {spiked}")
 }
+
+test "a tract that tapers to a point doesn't overlap the neighbor beside it" {
+  (tolerance, corner) = each((2, "0.02,0"), (20, "0.2,0"), (1000, "8,0"))
+  expect find(tract("0,0 300,0 300,20"), tract("0,0 0,-99 300,-99 300,0 {corner}"), tolerance)
+    is none
+}
