@@ -1,4 +1,5 @@
 import math
+import random
 import ./shapes { tract }
 
 const field = "0,0 10,0 10,10 0,10"
@@ -86,4 +87,42 @@ test "a tract that tapers to a point doesn't overlap the neighbor beside it" {
   (tolerance, corner) = each((2, "0.02,0"), (20, "0.2,0"), (1000, "8,0"))
   expect find(tract("0,0 300,0 300,20"), tract("0,0 0,-99 300,-99 300,0 {corner}"), tolerance)
     is none
+}
+
+// Spare corners along a spoke, from a few millimeters to some way out.
+fn spoke(angle: F64, edit rng: random.Rng) -> List<Text> {
+  var distances: List<F64> = [2000.0]
+  for _ in 0..rng.below(5) { distances.push(F64(10.0).pow(5.0 * rng.float() - 2.0)) }
+  distances.sorted_by(distance => distance).map(distance => {
+    "{(distance * angle.cos()).to_fixed(4)},{(distance * angle.sin()).to_fixed(4)}"
+  })
+}
+
+// Rounding may make a sharp slice touch itself, and then there's no tract.
+fn slice(from: F64, to: F64, edit rng: random.Rng) -> Tract? {
+  (out, back) = (spoke(from, edit rng), spoke(to, edit rng).reversed())
+  tract("0,0 {out.join(" ")} {back.join(" ")}") catch _ { none }
+}
+
+test "slices of a pie overlap just if they share an angle, however sharp they are" (
+  seed: u32,
+  tolerance: Tolerance,
+) {
+  var rng = random.new(seed), angles: List<F64> = [6.3 * rng.float()]
+  for i in 0..6 { angles.push(angles[i] + F64(10.0).pow(-2.0 * rng.float())) }
+  for i in 0..6 {
+    ours = slice(angles[i], angles[i + 1], edit rng) else continue
+    for j in 0..6 {
+      theirs = slice(angles[j], angles[j + 1], edit rng) else continue
+      for within in [borders.default_tolerance, tolerance] {
+        expect (find(ours, theirs, within) is not none) == (i == j)
+      }
+    }
+  }
+}
+
+test "a strip overlaps its copy, however narrow it is" (tolerance: Tolerance) {
+  width = F64(tolerance) * each(0.001, 0.002, 0.003, 0.01)
+  strip = tract("0,0 99,0 99,{width} 0,{width}")
+  expect find(strip, strip, tolerance) is not none
 }
