@@ -18,9 +18,12 @@ fn find_intrusion(tract: Tract, other: Tract, tolerance: Tolerance) -> Point? {
       if crosses_clearly(ours, theirs, tolerance) { return ours.meeting_point(theirs) }
       if ours.opposes(theirs) { continue }
       line = borders.common_line(ours, theirs, tolerance) else continue
-      if contacts.is_long(line.bounds(), tolerance) { return line.from }
+      if contacts.is_long(line.bounds(), tolerance)
+          and not is_sliver(line, ours, tract, other, tolerance) {
+        return line.from
+      }
 
-      // A short line may be only a corner, so look for land that both have beside it.
+      // The line may be only a corner or a sliver, so look for land that both have beside it.
       probe = probe_beside(ours, tolerance) else continue
       if is_well_inside(probe, tract, tolerance) and is_well_inside(probe, other, tolerance) {
         return probe
@@ -34,6 +37,16 @@ fn find_intrusion(tract: Tract, other: Tract, tolerance: Tolerance) -> Point? {
   }
 
   none
+}
+
+// Where a tract tapers to less than the tolerance, its far side runs the same way as its neighbor's
+// edge, but its near side runs back between them. A narrow strip and its copy do overlap, though.
+fn is_sliver(line: Edge, ours: Edge, tract: Tract, other: Tract, tolerance: Tolerance) -> Bool {
+  middle = halfway(line.from, line.to)
+  (our_sides, their_sides) =
+    (edges_at(middle, tract, tolerance), edges_at(middle, other, tolerance))
+  is_copy = Set.of(our_sides) == Set.of(their_sides)
+  not is_copy and (our_sides + their_sides).any(side => side.opposes(ours))
 }
 
 fn crosses_clearly(a: Edge, b: Edge, tolerance: Tolerance) -> Bool {
@@ -50,15 +63,11 @@ fn probes_along(edge: Edge, nearby: [Edge], tolerance: Tolerance) -> List<Point>
   stops.sort_by(stop => edge.from.distance_to(stop))
 
   var probes: List<Point> = [edge.from]
-  for i in 1..stops.size {
-    probes.push(Point {
-      x: (stops[i - 1].x + stops[i].x) / 2,
-      y: (stops[i - 1].y + stops[i].y) / 2,
-    })
-  }
-
+  for i in 1..stops.size { probes.push(halfway(stops[i - 1], stops[i])) }
   probes
 }
+
+fn halfway(a: Point, b: Point) -> Point { Point { x: (a.x + b.x) / 2, y: (a.y + b.y) / 2 } }
 
 // A point on the land's side of the edge, and clear of it. It's none if that's off the grid.
 fn probe_beside(edge: Edge, tolerance: Tolerance) -> Point? {
@@ -70,7 +79,12 @@ fn probe_beside(edge: Edge, tolerance: Tolerance) -> Point? {
 }
 
 fn is_well_inside(point: Point, tract: Tract, tolerance: Tolerance) -> Bool {
+  edges_at(point, tract, tolerance).is_empty() and tract.surrounds(point)
+}
+
+fn edges_at(point: Point, tract: Tract, tolerance: Tolerance) -> List<Edge> {
   margin = tolerance + 1  // A probe is rounded onto the grid too.
-  nearby = tract.edges_near(Bounds.between(point, point).grown(margin))
-  not nearby.any(edge => edge.is_near(point, margin)) and tract.surrounds(point)
+  var nearby = tract.edges_near(Bounds.between(point, point).grown(margin))
+  nearby.retain(edge => edge.is_near(point, margin))
+  nearby
 }

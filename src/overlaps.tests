@@ -126,3 +126,9 @@ test "a strip overlaps its copy, however narrow it is" (tolerance: Tolerance) {
   strip = tract("0,0 99,0 99,{width} 0,{width}")
   expect find(strip, strip, tolerance) is not none
 }
+
+test "two tapers side by side don't overlap, even if rounding gives them an edge in common" {
+  ours = "0,0 0.023,0.007 0.106,0.03 1924.876,543.005 1903.743,612.994 0.063,0.02"
+  theirs = "0,0 0.023,0.007 0.053,0.017 1903.743,612.994 1869.419,710.825 0.027,0.01"
+  expect not overlap(ours, theirs)
+}
