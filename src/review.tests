@@ -43,6 +43,12 @@ test "an overlap with protected land is noted" {
     and (overlap.first, overlap.second) == ("2", "1")
 }
 
+test "two farms that claim the same land are both warned" {
+  review =
+    review_of([feature("1", field), feature("2", field)], "1,applicant,Oak\n2,applicant,Elm\n")
+  expect review.sheets.map(sheet => sheet.mismatches.size) == [1, 1] and review.needs_corrections()
+}
+
 test "the best score is first, then the largest block, then the name" {
   features = [
     feature("d", "50,0 51,0 51,1"),
