@@ -145,3 +145,40 @@ test "every sheet agrees with a count of cells" (owners: [Owner; 25]) {
     expect sheet.mismatches.is_empty()
   }
 }
+
+type Offset = Int where 0 <= it < 6
+
+// The parcels are 2 m squares, so two overlap just if they're under 2 m apart both ways.
+test "a farm is sent back or warned for each overlap with a parcel on the roll" (
+  parcels: [(Owner, Offset, Offset); 6],
+) {
+  var features = List<Feature>(), rows = ""
+  for id, (owner, x, y) in parcels {
+    features.push(feature("{id}", "{x},{y} {x + 2},{y} {x + 2},{y + 2} {x},{y + 2}"))
+    if owner == :protected { rows.add("{id},protected,\n") }
+    if owner is :oak | :elm { rows.add("{id},applicant,{owner.name}\n") }
+  }
+
+  farm = each(Owner.oak, Owner.elm)
+  var expected = List<(Text, Text)>(), overlaps_itself = false
+  for ours, (owner, x, y) in parcels {
+    for theirs, (other, other_x, other_y) in parcels {
+      if owner != farm or other == :nobody or ours == theirs { continue }
+      if (x - other_x).abs() >= 2 or (y - other_y).abs() >= 2 { continue }
+      if other == farm { overlaps_itself = true }
+      expected.push(("{ours}", "{theirs}"))
+    }
+  }
+
+  review = review_of(features, rows)
+  expect review.sent_back.any(sheet => sheet.application.farm == farm.name) == overlaps_itself
+  for sheet in review.sheets {
+    if sheet.application.farm != farm.name { continue }
+    found = sheet.mismatches.map(mismatch => {
+      :overlap(overlap) = mismatch else panic("there are no narrow gaps")
+      (overlap.first, overlap.second)
+    })
+
+    expect found.sorted() == expected
+  }
+}
