@@ -15,7 +15,7 @@ SPEC.md is a short brief, so these were decided without the owner.
 4. **Does land connect across a road, or between the separate pieces of one parcel?** No. Only a
    shared border connects, so a farm in two pieces may create two blocks.
 5. **What if two parcels overlap?** Within one farm, the application is sent back. Otherwise it's
-   still scored, and its sheet has a warning.
+   still scored, and its sheet has a warning, whether the other parcel is protected or has applied.
 
 ## Rules that must always hold
 1. Parcels that touch only at a corner are never neighbors.

@@ -17,7 +17,7 @@ pub data Sheet {
   frontage: Frontage,
   neighbors: List<Neighbor>,
   blocks: List<NewBlock>,
-  mismatches: List<Mismatch>,  // These are between its own parcels, or with protected ones.
+  mismatches: List<Mismatch>,  // These are between its own parcels, or with others on the roll.
   farm: ProofOnly<Land>,       // The land that was measured, for the claims to refer to.
 }
 
@@ -99,6 +99,21 @@ fn mismatches_of(farm: Land, protected: Land, tolerance: Tolerance) -> List<Mism
   })
 }
 
+// A gap between two farms changes neither's figures, so only overlaps are looked for.
+fn overlaps_with_other_farms(farm: Land, applicants: Land, tolerance: Tolerance) -> List<Mismatch> {
+  own = Set.of(farm.plots.map(plot => plot.parcel))
+  var found = List<Mismatch>()
+  for plot in farm.plots {
+    for at in applicants.close_to(plot.tract, tolerance) {
+      other = applicants.plots[at]
+      if own.has(other.parcel) { continue }
+      if plot.overlap(other, tolerance) is some(overlap) { found.push(:overlap(overlap)) }
+    }
+  }
+
+  found
+}
+
 spec fn adjoins(farm: Land, preserve: Preserve, at: Int) -> Bool {
   preserve.land.plots.get(at) is some(theirs)
     and any ours in farm.plots { are_neighbors(ours.tract, theirs.tract, preserve.tolerance) }
@@ -119,7 +134,7 @@ spec fn Sheet.lists_its_neighbors(self, preserve: Preserve) -> Bool {
     }
 }
 
-fn assess(application: Application, farm: Land, preserve: Preserve) -> Sheet {
+fn assess(application: Application, farm: Land, preserve: Preserve, applicants: Land) -> Sheet {
   claim result.application == application and identical(result.farm, farm)
   claim result.area == farm.plots.sum(plot => plot.tract.net_area())
   claim result.lists_its_neighbors(preserve) and are_blocks_of(result.blocks, farm, preserve)
@@ -147,7 +162,8 @@ fn assess(application: Application, farm: Land, preserve: Preserve) -> Sheet {
     frontage: Frontage.of(farm, inner, outer),
     neighbors: neighbors_of(preserve, outer),
     blocks: accepted.blocks_with(farm, preserve, inner, outer),
-    mismatches: mismatches_of(farm, preserve.land, tolerance),
+    mismatches: mismatches_of(farm, preserve.land, tolerance)
+      + overlaps_with_other_farms(farm, applicants, tolerance),
     farm: proof_only(farm),
   }
 }
@@ -194,6 +210,9 @@ pub fn Review.of(county: County, roll: Roll, tolerance: Tolerance) -> Review {
 
   (protected, left_out) = county.survey(roll.protected, tolerance)
   preserve = Preserve(protected, tolerance)
+
+  // An applicant's faults are reported with its own application, below.
+  (applicants, _) = county.survey(roll.applicants(), tolerance)
   var sheets = List<Sheet>(), sent_back = List<SentBack>()
   for done, application in roll.applications {
     invariant is_permutation(applications_in(sheets, sent_back), roll.applications[..done])
@@ -204,7 +223,7 @@ pub fn Review.of(county: County, roll: Roll, tolerance: Tolerance) -> Review {
     }
 
     proof plots_have_the_drawn_area(county, application.parcels, farm.plots)
-    sheets.push(assess(application, farm, preserve))
+    sheets.push(assess(application, farm, preserve, applicants))
   }
 
   sheets.sort_by(

@@ -70,6 +70,8 @@ pub fn Roll.read(text: Str) -> Roll {
   Roll { protected, applications: applications.values() }
 }
 
-pub fn Roll.parcels(self) -> List<Text> {
-  @protected + @applications.flat_map(application => application.parcels)
+pub fn Roll.applicants(self) -> List<Text> {
+  @applications.flat_map(application => application.parcels)
 }
+
+pub fn Roll.parcels(self) -> List<Text> { @protected + @applicants() }
