@@ -71,7 +71,7 @@ fn halfway(a: Point, b: Point) -> Point { Point { x: (a.x + b.x) / 2, y: (a.y + 
 
 // A point on the land's side of the edge, and clear of it. It's none if that's off the grid.
 fn probe_beside(edge: Edge, tolerance: Tolerance) -> Point? {
-  (distance, size) = (3 * (tolerance + 1), max(edge.width(), edge.height()))
+  (distance, size) = (3 * probe_margin(tolerance), max(edge.width(), edge.height()))
   Point {
     x: try Coordinate.of(edge.from.x - (edge.to.y - edge.from.y) * distance / size),
     y: try Coordinate.of(edge.from.y + (edge.to.x - edge.from.x) * distance / size),
@@ -79,12 +79,16 @@ fn probe_beside(edge: Edge, tolerance: Tolerance) -> Point? {
 }
 
 fn is_well_inside(point: Point, tract: Tract, tolerance: Tolerance) -> Bool {
-  edges_at(point, tract, tolerance).is_empty() and tract.surrounds(point)
+  margin = probe_margin(tolerance)
+  nearby = tract.edges_near(Bounds.between(point, point).grown(margin))
+  not nearby.any(edge => edge.is_near(point, margin)) and tract.surrounds(point)
 }
 
 fn edges_at(point: Point, tract: Tract, tolerance: Tolerance) -> List<Edge> {
-  margin = tolerance + 1  // A probe is rounded onto the grid too.
-  var nearby = tract.edges_near(Bounds.between(point, point).grown(margin))
-  nearby.retain(edge => edge.is_near(point, margin))
-  nearby
+  margin = probe_margin(tolerance)
+  nearby = tract.edges_near(Bounds.between(point, point).grown(margin))
+  nearby.filter(edge => edge.is_near(point, margin))
 }
+
+// A probe is rounded onto the grid too.
+fn probe_margin(tolerance: Tolerance) -> Int { tolerance + 1 }
