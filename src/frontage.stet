@@ -5,7 +5,7 @@ import ./blocks { Link }
 import ./edges { Edge }
 import ./grid { Micrometers }
 import ./land { Land }
-import ./spans { Span, covered_length }
+import ./spans { Span, count_covered, covered_length }
 
 // `boundary` leaves out the borders between the farm's own plots.
 pub type Frontage { pub readonly boundary: Micrometers, pub readonly protected: Micrometers }
@@ -13,6 +13,11 @@ pub type Frontage { pub readonly boundary: Micrometers, pub readonly protected: 
   claim 0 <= @protected <= @boundary
 
 fn Frontage.add_edge(edit self, length: Size, internal: [Span], bordered: [Span]) {
+  // However often a part of the edge is marked, it counts once.
+  claim @boundary == old @boundary + length - count_covered(internal, length)
+  claim @protected - old @protected
+    == count_covered(copy internal + bordered, length) - count_covered(internal, length)
+
   both = copy internal + bordered
   hidden = covered_length(internal, length)
   @protected += covered_length(both, length) - hidden
