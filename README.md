@@ -31,11 +31,16 @@ application, and that column is optional.
 |-|-|
 | `--units` | The map's unit: `meters`, `feet` or `survey-feet`. It's required, since a wrong guess would spoil every figure. Areas are in hectares for meters, and otherwise in acres. |
 | `--id-field NAME` | The property or attribute that has a parcel's id. The default is its `gml:id`, or else its `fid`. |
-| `--tolerance MM` | How far a corner may be from a line and still be on it. The default is 2. Use 20 for a map that's only given to the centimeter. A contact shorter than five times this is a corner. |
+| `--tolerance MM` | How far a corner may be from a line and still be on it. The default is 2. Use 20 for a map that's only given to the centimeter. A contact that reaches less than five times this, both east to west and north to south, is a corner. |
 
 It exits with 0 if all is well, 1 if the report has a correction or a warning in it, 2 if the input
-can't be used, and 3 if the report couldn't be written. A map of 40,000 parcels takes about two
-seconds. One of a million, half of them on the roll, took about 50 seconds and 730 MB.
+can't be used, and 3 if the report couldn't be written (or 141 if that's for a closed pipe).
+
+Time and memory go by the number of corners. A map of 40,000 four-sided parcels, half of them on the
+roll, takes about two seconds, and one of a million took 60 to 85 seconds and 830 MB. A roll of 22,500
+parcels with 200 corners each took 30 seconds and 1.2 GB. A tolerance that's far longer than the
+edges is slow: one border of 200 m in 1 cm edges took 19 seconds and 300 MB at `--tolerance 1000`,
+and under a second at 20.
 
 ## What's proved
 The proofs begin with the features and the roll as they've been read, and end with the sheets'
@@ -54,9 +59,11 @@ run that crashes. Most are in one place, as the claims of `Review.of` in src/rev
   shoelace formula, whichever way the rings run. Checking that holes lie inside their land and apart,
   and that pieces don't overlap, is only tested.
 - **Corners.** Two pieces of land are neighbors exactly when the lines that their edges share have an
-  unbroken run five tolerances long. If they come within the tolerance only at one spot that's
-  smaller than that, they never are. A sheet lists every protected neighbor, and no other. Deciding
-  whether a point is within the tolerance of an edge is only tested.
+  unbroken run that reaches five tolerances along one of the map's axes. They never are if all the
+  points that are within the tolerance of both lie in one spot that's smaller than that. That leaves
+  out a sharp wedge between them, which can count as a border (see NOTES.md). A sheet lists every
+  protected neighbor, and no other. Deciding whether a point is within the tolerance of an edge is
+  only tested.
 - **Whole borders.** No two edges that share a line are passed over. A border's length is all of the
   outline that's beside such lines, with no part counted twice, on whichever side has less. Where two
   facing edges lie exactly along each other, the whole of that is counted, wherever their corners
@@ -70,8 +77,8 @@ run that crashes. Most are in one place, as the claims of `Review.of` in src/rev
   block's area is the sum of its pieces', without their holes. The protected land is every protected
   parcel that isn't reported as left out.
 - **Frontage** is never more than the farm's boundary, and a part of an edge that's marked twice
-  counts once. The score is their ratio, to the nearest tenth of a percent. Marking the right parts
-  is only tested.
+  counts once. The score is their ratio, to the nearest tenth of a percent. Marking the right parts,
+  and taking each edge once, are only tested.
 
 ## What's only tested
 The rest is only tested: reading GML (in Python, in a sandbox) and the roll, rounding, an edge's length
@@ -83,5 +90,7 @@ text and the exit code.
   themselves (src/sheets.tests).
 - Borders are compared with known lengths at any tolerance, with edges from a millimeter long, at
   many slopes, across gaps and after rounding (src/borders.tests).
+- Overlaps are compared with known answers for triangles, squares and sharp slices of a pie
+  (src/overlaps.tests and src/review.tests).
 - The built program is run on large maps with known answers, which are turned at an angle
   (test/large.py).
