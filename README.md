@@ -36,6 +36,13 @@ application, and that column is optional.
 It exits with 0 if all is well, 1 if the report has a correction or a warning in it, 2 if the input
 can't be used, and 3 if the report couldn't be written (or 141 if that's for a closed pipe).
 
+**A very sharp wedge can count as a border.** That happens where it's narrower than the tolerance from
+one corner to another at least five tolerances on, since on the grid that looks just like a real
+border. So two parcels that meet at one point, at a slope of 1 in 1,000, are neighbors if either has a
+corner 1 m along the wedge, and there may be no warning. So are a line and a curve of radius 400 m
+that touches it, if the curve is drawn in 1 m edges. A border that ends in such a wedge is longer by
+that much, and a wider tolerance takes in blunter wedges.
+
 Time and memory go by the number of corners. A map of 40,000 four-sided parcels, half of them on the
 roll, takes about two seconds, and one of a million took 60 to 85 seconds and 830 MB. A roll of 22,500
 parcels with 200 corners each took 30 seconds and 1.2 GB. A tolerance that's far longer than the
@@ -61,7 +68,7 @@ run that crashes. Most are in one place, as the claims of `Review.of` in src/rev
 - **Corners.** Two pieces of land are neighbors exactly when the lines that their edges share have an
   unbroken run that reaches five tolerances along one of the map's axes. They never are if all the
   points that are within the tolerance of both lie in one spot that's smaller than that. That leaves
-  out a sharp wedge between them, which can count as a border (see NOTES.md). A sheet lists every
+  out a sharp wedge between them, which can count as a border (see above). A sheet lists every
   protected neighbor, and no other. Deciding whether a point is within the tolerance of an edge is
   only tested.
 - **Whole borders.** No two edges that share a line are passed over. A border's length is all of the
