@@ -24,8 +24,8 @@ Plane or UTM. Its positions are rounded to the millimeter. An outline with arcs,
 geometry elsewhere, is sent back. A map in degrees or Web Mercator is refused.
 
 **The roll** is a CSV file in UTF-8, like [sample/roll.csv](sample/roll.csv). Each row has a `parcel`
-and its `status`, which is `protected` or `applicant`. Applicants with the same `farm` are one
-application, and that column is optional.
+and its `status`, which is `protected`, `applicant` or `road`. Applicants with the same `farm` are one
+application, and that column is optional. A road is never checked or reported, even if it's missing.
 
 | Option | Meaning |
 |-|-|

@@ -1,16 +1,17 @@
-// The board's roll: a CSV file that says which parcels are protected, and which have applied.
+// The board's roll: a CSV file that says which parcels are protected, which have applied, and
+// which are roads.
 import csv
 import unicode
 
 pub data Application { farm: Text, parcels: List<Text> }
-pub data Roll { protected: List<Text>, applications: List<Application> }
+pub data Roll { protected: List<Text>, applications: List<Application>, roads: List<Text> = [] }
 
 pub data BadRoll { message: Text }
 
 data Row { parcel: Text, status: Text, farm: Text = "" }
 Row is csv.Csv
 
-type Status = protected | applicant
+type Status = protected | applicant | road
 
 // A parcel that names no farm applies alone, even if some farm's name is the same as its id.
 type Applicant = farm(Text) | parcel(Text)
@@ -43,16 +44,20 @@ pub fn Roll.read(text: Str) -> Roll {
   }
 
   var seen = Set<Text>(), protected = List<Text>(), applications = Map<Applicant, Application>()
+  var roads = List<Text>()
   for row in rows {
     if row == Row { parcel: "", status: "" } { continue }  // A spreadsheet's blank row.
     parcel = unicode.trim(row.parcel)
     if parcel.is_empty() { fail BadRoll { message: "a row has no parcel" } }
     if not seen.add(parcel) { fail BadRoll { message: "parcel {parcel} is listed twice" } }
 
-    status = Status.from_name(unicode.trim(row.status).lower_ascii())
-      else fail BadRoll { message: "the status of parcel {parcel} must be protected or applicant" }
+    status = Status.from_name(unicode.trim(row.status).lower_ascii()) else fail BadRoll {
+      message: "the status of parcel {parcel} must be protected, applicant or road",
+    }
+
     match status {
       :protected => protected.push(parcel)
+      :road => roads.push(parcel)
       :applicant => {
         name = unicode.trim(row.farm)
         (applicant, farm) = if name.is_empty() {
@@ -67,11 +72,12 @@ pub fn Roll.read(text: Str) -> Roll {
     }
   }
 
-  Roll { protected, applications: applications.values() }
+  Roll { protected, applications: applications.values(), roads }
 }
 
 pub fn Roll.applicants(self) -> List<Text> {
   @applications.flat_map(application => application.parcels)
 }
 
+// The parcels that are measured and checked, which a road never is.
 pub fn Roll.parcels(self) -> List<Text> { @protected + @applicants() }

@@ -14,9 +14,15 @@ test "the farm column may be left out" {
     == [Application { farm: "007", parcels: ["007"] }]
 }
 
+test "a road is neither protected nor part of a farm" {
+  board = Roll.read("parcel,status,farm\n1,applicant,Oak\n2, Road ,Oak\n3,protected,\n")
+  expect board.roads == ["2"] and board.parcels() == ["3", "1"]
+}
+
 test "a doubtful roll is refused" {
   text = each(
     "parcel,status\n1,protected\n1,applicant\n",
+    "parcel,status\n1,road\n1,protected\n",
     "parcel,status\n1,preserved\n",
     "parcel,status\n ,protected\n",
     "parcel\n1\n",
