@@ -1,8 +1,9 @@
 """The Python side of gml.stet, for GML 2, 3.1 and 3.2."""
 import re
+from functools import partial
 from xml.etree import ElementTree
 
-from stet import BadXml, Feature, Polygon, Shape
+from stet import BadXml, Contents, Feature, Polygon, Shape
 
 GML_NAMESPACES = ("{http://www.opengis.net/gml}", "{http://www.opengis.net/gml/3.2}")
 MEMBER_NAMES = {"featureMember", "featureMembers", "member"}
@@ -11,7 +12,10 @@ LINE_NAMES = {"LinearRing", "LineString", "LineStringSegment"}
 LINE_GROUP_NAMES = {"Ring", "curveMember", "Curve", "CompositeCurve", "segments"}
 LABEL_NAMES = {"name", "description", "descriptionReference", "identifier", "metaDataProperty"}
 PIECE_NAMES = {"surfaceMember", "polygonMember", "geometryMember", "baseSurface"}
-OUTLINE_NAMES = {"exterior", "outerBoundaryIs", "posList", "pos", "coordinates", "coord"}
+OUTER_NAMES = {"exterior", "outerBoundaryIs"}
+HOLE_NAMES = {"interior", "innerBoundaryIs"}
+POSITION_NAMES = {"posList", "pos", "coordinates", "coord"}
+OUTLINE_NAMES = OUTER_NAMES | POSITION_NAMES
 LANDLESS_NAMES = LINE_NAMES | LINE_GROUP_NAMES | LABEL_NAMES | {
     "Point", "MultiPoint", "MultiCurve", "MultiLineString", "boundedBy", "Envelope", "Box",
 }
@@ -55,12 +59,12 @@ def read_position(words):
     return float(words[0]), float(words[1])
 
 
-def read_positions(element, dimension):
+def read_positions(element, dimension, read=read_position):
     name, text = gml_name(element), element.text or ""
     if name == "pos":
-        return [read_position(text.split())]
+        return [read(text.split())]
     if name == "coord":
-        return [read_position([(axis.text or "").strip() for axis in element])]
+        return [read([(axis.text or "").strip() for axis in element])]
     if name == "posList":
         dimension = element.get("srsDimension", element.get("dimension", dimension))
         if dimension not in ("2", "3"):
@@ -68,13 +72,13 @@ def read_positions(element, dimension):
         words, size = text.split(), int(dimension)
         if len(words) % size:
             raise Unreadable("has a position with a coordinate missing")
-        return [read_position(words[at : at + size]) for at in range(0, len(words), size)]
+        return [read(words[at : at + size]) for at in range(0, len(words), size)]
     if name == "coordinates":
         between_tuples, between_axes = element.get("ts", " "), element.get("cs") or ","
         decimal = element.get("decimal") or "."
         tuples = text.split(between_tuples if between_tuples.strip() else None)
         positions = [each.strip().split(between_axes) for each in tuples if each.strip()]
-        return [read_position([word.strip().replace(decimal, ".") for word in words]) for words in positions]
+        return [read([word.strip().replace(decimal, ".") for word in words]) for words in positions]
     raise Unreadable(f"uses {local_name(element.tag)}, which isn't supported")
 
 
@@ -101,9 +105,9 @@ def read_polygon(element, dimension):
     for boundary in contents(element):
         refuse_link(boundary)
         name = gml_name(boundary)
-        if name not in ("exterior", "outerBoundaryIs", "interior", "innerBoundaryIs"):
+        if name not in OUTER_NAMES and name not in HOLE_NAMES:
             raise Unreadable(f"uses {local_name(boundary.tag)}, which isn't supported")
-        rings = outer if name in ("exterior", "outerBoundaryIs") else holes
+        rings = outer if name in OUTER_NAMES else holes
         rings += [[axis for position in read_line(ring, dimension) for axis in position] for ring in boundary]
     if len(outer) != 1:
         raise Unreadable("has a polygon without exactly one outer ring")
@@ -153,6 +157,53 @@ def read_feature(element, feature_id, default_system):
     return Feature(feature_id, systems, Shape.drawn([polygon for polygon, _ in found]))
 
 
+def walk(element, dimension, skipped):
+    """Yields the element and those below it, each with its dimension, however deeply they're nested."""
+    waiting = [(element, dimension)]
+    while waiting:
+        element, dimension = waiting.pop()
+        dimension = element.get("srsDimension", dimension)
+        yield element, dimension
+        waiting += [(child, dimension) for child in reversed(element) if gml_name(child) not in skipped]
+
+
+def if_readable(read, *arguments):
+    try:
+        return read(*arguments)
+    except (Unreadable, RecursionError):
+        return []
+
+
+def sketch_ring(ring, dimension):
+    """Returns x, y, x, y and so on for the positions that can be read, even those of an arc."""
+    positions = []
+    for element, dimension in walk(ring, dimension, LABEL_NAMES):
+        if gml_name(element) in POSITION_NAMES:
+            positions += if_readable(read_positions, element, dimension, partial(if_readable, read_position))
+    return [axis for position in positions for axis in position]
+
+
+def is_surface(element):
+    """Whether it's a polygon, or is some other kind of surface that has an outline."""
+    return gml_name(element) in POLYGON_NAMES or any(
+        child.tag.startswith(GML_NAMESPACES) and gml_name(child) in OUTLINE_NAMES for child in element
+    )
+
+
+def sketch_polygons(feature):
+    """Yields the feature's polygons as far as they can be read. A hole that can't be read is left as land."""
+    for surface, dimension in walk(feature, "2", LANDLESS_NAMES):
+        if not is_surface(surface):
+            continue
+        outer, holes = (
+            [ring for boundary in surface if gml_name(boundary) in names for ring in boundary]
+            for names in (OUTER_NAMES, HOLE_NAMES)
+        )
+        holes = [[axis for position in if_readable(read_line, hole, dimension) for axis in position] for hole in holes]
+        for ring in outer or [surface]:
+            yield Polygon([sketch_ring(ring, dimension)] + holes)
+
+
 def read_id(element, field):
     if field is not None:
         for child in element:
@@ -174,25 +225,27 @@ OUTSIDE, MEMBER, FEATURE, DETAIL = "outside", "member", "feature", "detail"
 
 
 class Reader:
-    def __init__(self, id_field, wanted):
+    def __init__(self, id_field, wanted, roads):
         self.id_field = id_field
         self.wanted = set(wanted)
+        self.roads = None if roads is None else set(roads)
         self.parser = ElementTree.XMLPullParser(["start", "end"])
         self.open_elements = []
         self.roles = []
         self.envelope_systems = {}  # For each open collection that has an envelope.
         self.features = []
+        self.obstacles = []
 
     @staticmethod
-    def open(id_field, wanted):
-        return Reader(id_field, wanted)
+    def open(id_field, wanted, roads):
+        return Reader(id_field, wanted, roads)
 
     def feed(self, chunk):
         self.advance(lambda: self.parser.feed(bytes(chunk)))
 
     def finish(self):
         self.advance(self.parser.close)
-        return self.features
+        return Contents(self.features, self.obstacles)
 
     def advance(self, step):
         try:
@@ -232,6 +285,8 @@ class Reader:
             feature_id = read_id(element, self.id_field)
             if feature_id in self.wanted:
                 self.features.append(read_feature(element, feature_id, self.default_system()))
+            if self.roads is not None and feature_id not in self.roads:
+                self.obstacles += sketch_polygons(element)
 
         if role == DETAIL:
             if self.is_in_collection() and local_name(element.tag) == "boundedBy":

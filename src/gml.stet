@@ -11,6 +11,9 @@ pub type Shape = drawn(List<Polygon>) | unreadable(Text)
 // `systems` has the names of the coordinate systems that the feature is said to be in, if any.
 pub data Feature { id: Text, systems: List<Text>, shape: Shape }
 
+// `obstacles` are the polygons of every feature but the roads, each as far as it can be read.
+pub data Contents { features: List<Feature>, obstacles: List<Polygon> }
+
 pub data BadXml { message: Text }
 
 // Takes a file a piece at a time, so that a county's whole map is never in memory.
@@ -18,8 +21,8 @@ pub foreign type Reader
 
 pub port Gml {
   // Only the features whose ids are wanted are returned. With no `id_field`, a feature's id is its
-  // gml:id or fid.
-  Reader.open(id_field: Text?, wanted: [Text]) -> Reader
+  // gml:id or fid. Obstacles are only read if there's a list of roads, even an empty one.
+  Reader.open(id_field: Text?, wanted: [Text], roads: List<Text>?) -> Reader
   Reader.feed(edit self, chunk: [u8]) fails BadXml
-  Reader.finish(take self) -> List<Feature> fails BadXml
+  Reader.finish(take self) -> Contents fails BadXml
 }

@@ -4,10 +4,21 @@ const triangle: List<F64> = [0.0, 0.0, 4.0, 0.0, 4.0, 3.5, 0.0, 0.0]
 const triangle_ring = "<g:LinearRing><g:posList>0 0 4 0 4 3.5 0 0</g:posList></g:LinearRing>"
 
 // Feeds a few bytes at a time, so that tags and numbers are split between pieces.
-fn read_xml(xml: Str, id_field: Text? = none) -> List<Feature> {
-  var reader = Reader.open(id_field, ["a", "é"])
+fn read_contents(xml: Str, id_field: Text?, roads: List<Text>?) -> Contents {
+  var reader = Reader.open(id_field, ["a", "é"], roads)
   for chunk in xml.bytes.chunks(61) { reader.feed(chunk) }
   reader.finish()
+}
+
+// Every test of a feature also checks that its polygons are obstacles, just as they're drawn.
+fn read_xml(xml: Str, id_field: Text? = none) -> List<Feature> {
+  contents = read_contents(xml, id_field, some([]))
+  expect read_contents(xml, id_field, none) == Contents { ..contents, obstacles: [] }
+  if contents.features is [only] and only.shape is :drawn(polygons) {
+    expect contents.obstacles == polygons
+  }
+
+  contents.features
 }
 
 fn collection(members: Str, version: Str = "/3.2") -> Text {
@@ -111,10 +122,10 @@ test "broken XML is refused, and so is an entity from another file" {
 test "damaged input is read or refused, and never panics" (position: u16, new_byte: u8) {
   var xml = copy collection(member(polygon(triangle_ring))).bytes
   xml[Int(position) % xml.size] = new_byte
-  var reader = Reader.open(none, ["a"])
+  var reader = Reader.open(none, ["a"], each(none, some(List<Text>())))
   reader.feed(xml) catch _ { return }
-  features = reader.finish() catch _ { return }
-  expect features.size <= 1
+  contents = reader.finish() catch _ { return }
+  expect contents.features.size <= 1
 }
 
 test "a piece that's inside something called a collection isn't lost" {
@@ -250,4 +261,31 @@ test "a polygon is in the nearest coordinate system that's named" (is_named: [Bo
   systems = read_xml(collection(bounds[0] + members.join("")))[0].systems
   expect systems.last() == is_named.find_last_where(named => named).map(level => "{level}")
   expect not systems.has("other")
+}
+
+test "every feature but a road is an obstacle, even one that isn't wanted or has no id" {
+  members = ["g:id='a'", "g:id='other'", "", "g:id='lane'"].map(
+    id => "<member><Parcel {id}>{polygon(triangle_ring)}</Parcel></member>"
+  )
+  contents = read_contents(collection(members.join("")), none, some(["lane"]))
+  expect contents.features.size == 1
+  expect contents.obstacles == List.filled(3, Polygon { rings: [triangle] })
+}
+
+test "a faulty feature is an obstacle as far as it can be read" {
+  known = polygon(triangle_ring)
+  arc = "<g:curveMember><g:Arc><g:posList>4 0 4 3.5 0 0</g:posList></g:Arc></g:curveMember>"
+  geometry = each(
+    known + "<g:surfaceMember xlink:href='#b'/>",
+    polygon(line("0 0 4")) + known,
+    polygon("<g:Ring>{line("0 0")}{arc}</g:Ring>"),
+    polygon(line("0 0 4 0 4 nan 4 3.5 0 0")),
+    polygon("<g:Ring>{line("0 0 4 0")}{line("4 3.5 0 0")}</g:Ring>"),
+    known.replace("</g:Polygon>", "<g:interior>{line("2 1 3 1 3 2 x y")}</g:interior></g:Polygon>"),
+    "<x:Patch xmlns:x='urn:other'><g:posList>0 0 4 0 4 3.5 0 0</g:posList></x:Patch>",
+    "<x>".repeat(2000) + known + "</x>".repeat(2000),
+  )
+  contents = read_contents(collection(member(geometry)), none, some([]))
+  expect contents.features[0].shape is :unreadable(_)
+  expect contents.obstacles.flat_map(each => each.rings).filter(ring => ring.size > 0) == [triangle]
 }

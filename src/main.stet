@@ -39,9 +39,9 @@ fn read_roll(file: cli.File) -> Roll {
 }
 
 fn read_features(file: cli.File, id_field: Text?, wanted: [Text]) -> List<Feature> {
-  var parser = gml.Reader.open(id_field, wanted), input = io.reader(file.path())
+  var parser = gml.Reader.open(id_field, wanted, none), input = io.reader(file.path())
   while input.next() is some(chunk) { parser.feed(chunk) }
-  parser.finish()
+  parser.finish().features
 }
 
 fn explain(reason: systems.Unsuitable) -> Text {
