@@ -29,11 +29,15 @@ pub fn tract(outline: Str) -> Tract {
   Tract.of(outer, holes)
 }
 
-// A feature with one polygon, written as for `tract`, and not checked.
-pub fn feature(id: Str, outline: Str) -> Feature {
+// It's written as for `tract`, and not checked.
+pub fn polygon(outline: Str) -> Polygon {
   rings: List<gml.Positions> = outline.split('/').map(corners => {
     closed(corners).flat_map(corner => [F64(corner.x) / 1000.0, F64(corner.y) / 1000.0])
   })
 
-  Feature { id, systems: [], shape: :drawn([Polygon { rings }]) }
+  Polygon { rings }
+}
+
+pub fn feature(id: Str, outline: Str) -> Feature {
+  Feature { id, systems: [], shape: :drawn([polygon(outline)]) }
 }
