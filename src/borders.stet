@@ -363,7 +363,7 @@ spec fn is_on(tract: Tract, point: Point, tolerance: Tolerance) -> Bool {
 }
 
 // No real strip of land is this narrow, in millimeters.
-const narrow_gap = 100
+pub const narrow_gap = 100
 
 // How far apart two tracts may be, and still have a border or a narrow gap between them.
 pub fn reach(tolerance: Tolerance) -> Tolerance { max(tolerance, narrow_gap) }

@@ -55,6 +55,30 @@ pub fn covered_length(spans: [Span], length: Size) -> Int {
   total
 }
 
+// The parts of the whole that are in none of the spans. Even an empty span divides two of them.
+pub fn uncovered(whole: Span, spans: [Span]) -> List<Span> {
+  claim every at: Int {
+    is_covered(result, at) == (whole.from <= at < whole.to and not is_covered(spans, at))
+  }
+
+  ordered = spans.sorted_by(span => span.from)
+  var parts = List<Span>(), reached = whole.from
+  for done, span in ordered {
+    invariant whole.from <= reached and every earlier in ordered[..done] { earlier.to <= reached }
+    invariant every at: Int {
+      is_covered(parts, at)
+        == (whole.from <= at < min(reached, whole.to) and not is_covered(spans, at))
+    }
+
+    stop = min(span.from, whole.to)
+    if reached < stop { parts.push(Span { from: reached, to: stop }) }
+    reached = max(reached, max(span.from, span.to))
+  }
+
+  if reached < whole.to { parts.push(Span { from: reached, to: whole.to }) }
+  parts
+}
+
 // How far along the edge the point is. The tolerance may put it just past an end, which counts as
 // that end.
 pub fn offset_along(edge: Edge, point: Point) -> Size {

@@ -1,0 +1,141 @@
+// Looks straight out from an edge, and finds the parts of it from which another edge is in view.
+import ./borders
+import ./edges { Edge }
+import ./grid { Point, max_coordinate }
+import ./spans { Span, is_covered }
+
+// Depths are kept in this fraction of a micrometer, so that a slope is a whole number.
+const fine = 1 << 50
+
+// Rounding can move two copies of one line this many micrometers apart. Neither hides the other.
+const blur = 1500
+
+// How an edge looks from ours. It's abreast of this span, `start` out from the span's beginning,
+// and `slope` farther with each micrometer.
+pub data Profile { span: Span, start: i128, slope: i128 }
+
+spec fn Profile.exact_depth(self, at: Int) -> Int { @start + @slope * (at - @span.from) }
+
+fn Profile.depth(self, at: Size) -> i128 {
+  claim result == @exact_depth(at)
+
+  @start + @slope * (at - @span.from)
+}
+
+fn Profile.level(span: Span, micrometers: Int) -> Profile {
+  Profile { span, start: i128(micrometers) * fine, slope: 0 }
+}
+
+fn direction(edge: Edge) -> (F64, F64) {
+  (F64(edge.to.x - edge.from.x), F64(edge.to.y - edge.from.y))
+}
+
+// How many micrometers the point is along the edge, and out to its right, away from its land.
+fn locate(point: Point, edge: Edge) -> (Int, Int) {
+  (across, up) = direction(edge)
+  (x, y) = direction(Edge { from: edge.from, to: point })
+  square = across * across + up * up
+  along = (across * x + up * y) / square * F64(Int(edge.length()))
+  out = 1000.0 * (up * x - across * y) / square.sqrt()
+  (whole(along), whole(out))
+}
+
+fn whole(micrometers: F64) -> Int { micrometers.round().to_int() else panic("it's on the grid") }
+
+// The point of the grid that's nearest to a place so many micrometers along the edge, and out.
+pub fn place(edge: Edge, along: Size, out: Int) -> Point {
+  (across, up) = direction(edge)
+  forward = F64(along) / F64(Int(edge.length()))
+  right = F64(out) / 1000.0 / (across * across + up * up).sqrt()
+  x = F64(edge.from.x) + forward * across + right * up
+  y = F64(edge.from.y) + forward * up - right * across
+  Point {
+    x: x.round().to_int_clamped(-max_coordinate, max_coordinate),
+    y: y.round().to_int_clamped(-max_coordinate, max_coordinate),
+  }
+}
+
+// It's none if the edge is off to one side of ours. One that's seen end on has an empty span.
+pub fn Profile.of(theirs: Edge, ours: Edge) -> Profile? {
+  (a, b) = (locate(theirs.from, ours), locate(theirs.to, ours))
+  (first, last) = if a.0 <= b.0 { (a, b) } else { (b, a) }
+  (from, to) = (max(first.0, 0), min(last.0, Int(ours.length())))
+  if from > to { return none }
+
+  slope = if first.0 == last.0 { 0 } else { i128(last.1 - first.1) * fine / (last.0 - first.0) }
+  Profile { span: Span { from, to }, start: i128(first.1) * fine + slope * (from - first.0), slope }
+}
+
+// The edge's own point that's straight out from this far along ours, and the point halfway to it.
+pub fn Profile.point(self, ours: Edge, at: Size) -> Point {
+  place(ours, at, Int(@depth(at) / fine))
+}
+
+pub fn Profile.halfway(self, ours: Edge, at: Size) -> Point {
+  place(ours, at, Int(@depth(at) / fine / 2))
+}
+
+// The part of the span where one profile is more than the margin beyond the other. If that's
+// nothing, it's an empty span at the end that comes closest.
+fn part_beyond(span: Span, far: Profile, near: Profile, margin: Int) -> Span {
+  require span.from <= span.to
+  claim span.from <= result.from <= result.to <= span.to
+  claim every at in span.from..span.to {
+    (result.from <= at < result.to) == (far.exact_depth(at) - near.exact_depth(at) > margin)
+  }
+
+  lead = far.depth(span.from) - near.depth(span.from) - margin
+  gain = far.slope - near.slope
+  width = span.to - span.from
+  if gain > 0 {
+    skipped = if lead > 0 { 0 } else { min(-lead / gain + 1, width) }
+    return Span { from: Size(span.from + skipped), to: span.to }
+  }
+
+  kept = if lead <= 0 { 0 } else if gain == 0 { width } else { min((lead - 1) / -gain + 1, width) }
+  Span { from: span.from, to: Size(span.from + kept) }
+}
+
+// The part of our edge from which this one is more than 10 cm away, and at most `reach`
+// micrometers.
+pub fn Profile.part_in_range(self, reach: Int) -> Span {
+  require @span.from <= @span.to
+  claim result.from <= result.to
+  claim every at: Int {
+    (result.from <= at < result.to)
+      == (@span.from <= at < @span.to and 100_000 * fine < @exact_depth(at) <= reach * fine)
+  }
+
+  past_gap = part_beyond(@span, self, Profile.level(@span, 1000 * borders.narrow_gap), 0)
+  part_beyond(past_gap, Profile.level(@span, reach), self, -1)
+}
+
+// Whether a line straight out from this far along our edge meets the other before the target.
+spec fn hides(other: Profile, target: Profile, at: Int) -> Bool {
+  other.span.from <= at < other.span.to
+    and blur * fine < other.exact_depth(at) < target.exact_depth(at) - blur * fine
+}
+
+// It's empty, but in the right place, for an edge that's seen end on.
+fn shadow(other: Profile, target: Profile, span: Span) -> Span {
+  claim every at in span.from..span.to {
+    (result.from <= at < result.to) == hides(other, target, at)
+  }
+
+  both = Span { from: max(span.from, other.span.from), to: min(span.to, other.span.to) }
+  if both.from >= both.to { return Span { from: both.to, to: both.to } }
+
+  ahead = part_beyond(both, other, Profile.level(both, blur), 0)
+  part_beyond(ahead, target, Profile { ..other, start: other.start + i128(blur) * fine }, 0)
+}
+
+// The parts of the span from which no other edge hides this one. No edge runs through the ground
+// that one of them looks across, so that's either all open or all in some parcel.
+pub fn Profile.parts_in_view(self, span: Span, others: [Profile]) -> List<Span> {
+  claim every at: Int {
+    is_covered(result, at)
+      == (span.from <= at < span.to and every other in others { not hides(other, self, at) })
+  }
+
+  spans.uncovered(span, others.map(other => shadow(other, self, span)))
+}
