@@ -130,7 +130,7 @@ pub spec fn are_neighbors(tract: Tract, other: Tract, tolerance: Tolerance) -> B
   }
 }
 
-fn stretches_along(ours: Edge, other: Tract, tolerance: Tolerance) -> List<Stretch> {
+pub fn stretches_along(ours: Edge, other: Tract, tolerance: Tolerance) -> List<Stretch> {
   claim every stretch: Stretch {
     result.has(stretch)
       == (stretch.ours == ours
