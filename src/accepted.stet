@@ -1,6 +1,5 @@
 // The blocks that a farm would create if it were accepted.
 import ./blocks { Link, Preserve, are_links_between, are_links_within }
-import ./borders
 import ./grid { TwiceArea }
 import ./groups { Groups, Pair, are_connected, nodes_in }
 import ./land { Land, Plot, all_borders, area_at, is_border }
@@ -11,10 +10,10 @@ part proofs/accepted
 // would be part of it, and `absorbed` those of the present blocks.
 pub data NewBlock { area: TwiceArea, plots: List<Size>, absorbed: List<Size> }
 
-// Whether a chain of shared borders connects two plots. The farm's are numbered first, and then the
+// Whether a chain of neighbors connects two plots. The farm's are numbered first, and then the
 // protected ones. No other land is part of any chain.
 spec fn are_joined(farm: Land, preserve: Preserve, a: Int, b: Int) -> Bool {
-  are_connected(all_borders(farm.plots + preserve.land.plots, preserve.tolerance), a, b)
+  are_connected(all_borders(farm.plots + preserve.land.plots, preserve.adjacency), a, b)
 }
 
 // Whether the block is exactly the land that's connected to this plot of the farm.
@@ -110,16 +109,16 @@ fn block_from(nodes: [Size], farm: Land, preserve: Preserve, bordered: [Size]) -
 // The blocks that the farm's plots would be in, largest first. `inner` are the links between those
 // plots, and `outer` are their links to protected ones.
 pub fn blocks_with(farm: Land, preserve: Preserve, inner: [Link], outer: [Link]) -> List<NewBlock> {
-  proved require are_links_within(inner, farm, preserve.tolerance)
-  proved require are_links_between(outer, farm, preserve.land, preserve.tolerance)
+  proved require are_links_within(inner, farm, preserve.adjacency)
+  proved require are_links_between(outer, farm, preserve.land, preserve.adjacency)
   claim are_blocks_of(result, farm, preserve)
   claim every i in 1..result.size { result[i - 1].area >= result[i].area }
 
   prove every link in outer {
-    blocks.is_border_across(farm, preserve.land, link.pair(), preserve.tolerance)
+    blocks.is_border_across(farm, preserve.land, link.pair(), preserve.adjacency)
   }
 
-  prove every link in inner { is_border(farm.plots, link.pair(), preserve.tolerance) }
+  prove every link in inner { is_border(farm.plots, link.pair(), preserve.adjacency) }
   bordered = blocks_bordered(preserve, outer)
   pairs = pairs_of_nodes(preserve, farm.plots.size, bordered, inner, outer)
   grouped = Groups.of(farm.plots.size + bordered.size, pairs)

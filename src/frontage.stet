@@ -1,13 +1,14 @@
-// How much of a farm's boundary borders protected land. Adding up its borders would count some of
-// the boundary twice wherever two protected parcels overlap, so this marks them off along each
-// edge.
+// How much of a farm's boundary borders protected land, or faces it across a road. Adding up its
+// borders would count some of the boundary twice wherever two protected parcels overlap, so this
+// marks them off along each edge.
 import ./blocks { Link }
 import ./edges { Edge }
 import ./grid { Micrometers }
 import ./land { Land }
+import ./roads { Side }
 import ./spans { Span, count_covered, covered_length }
 
-// `boundary` leaves out the borders between the farm's own plots.
+// `boundary` leaves out the borders and roads between the farm's own plots.
 pub type Frontage { pub readonly boundary: Micrometers, pub readonly protected: Micrometers }
   // A farm never has more protected frontage than it has boundary.
   claim 0 <= @protected <= @boundary
@@ -28,16 +29,29 @@ fn mark(edit marks: Map<Edge, List<Span>>, edge: Edge, line: Edge) {
   marks.get_or_insert(edge, []).push(Span.along(edge, line))
 }
 
+fn mark_side(edit marks: Map<Edge, List<Span>>, side: Side) {
+  for facing in side.facings { marks.get_or_insert(facing.edge, []).extend(facing.spans) }
+}
+
 // `inner` are the links between the farm's plots, and `outer` are their links to protected ones.
 pub fn Frontage.of(farm: Land, inner: [Link], outer: [Link]) -> Frontage {
   var internal = Map<Edge, List<Span>>(), bordered = Map<Edge, List<Span>>()
-  for stretch in inner.flat_map(link => link.border.stretches) {
+  for stretch in inner.flat_map(link => link.border?.stretches else []) {
     mark(edit internal, stretch.ours, stretch.line)
     mark(edit internal, stretch.theirs, stretch.line)
   }
 
-  for stretch in outer.flat_map(link => link.border.stretches) {
+  for stretch in outer.flat_map(link => link.border?.stretches else []) {
     mark(edit bordered, stretch.ours, stretch.line)
+  }
+
+  for crossing in inner.filter_map(link => link.crossing) {
+    mark_side(edit internal, crossing.ours)
+    mark_side(edit internal, crossing.theirs)
+  }
+
+  for crossing in outer.filter_map(link => link.crossing) {
+    mark_side(edit bordered, crossing.ours)
   }
 
   var frontage = Frontage { boundary: 0, protected: 0 }

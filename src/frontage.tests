@@ -1,9 +1,11 @@
+import ./adjacency { Adjacency }
 import ./land { Plot }
 import ./shapes { tract }
 
 const field = "0,0 10,0 10,10 0,10"
 const east = "10,0 20,0 20,10 10,10"
 const meter = 1_000_000
+const by_borders = Adjacency { tolerance: 2 }
 
 fn land_of(outlines: [Str]) -> Land {
   Land(outlines.map(outline => Plot { parcel: outline, tract: tract(outline) }))
@@ -11,7 +13,11 @@ fn land_of(outlines: [Str]) -> Land {
 
 fn measure(own: [Str], protected: [Str]) -> Frontage {
   farm = land_of(own)
-  Frontage.of(farm, blocks.links_within(farm, 2), blocks.links_between(farm, land_of(protected), 2))
+  Frontage.of(
+    farm,
+    blocks.links_within(farm, by_borders),
+    blocks.links_between(farm, land_of(protected), by_borders),
+  )
 }
 
 test "the score is the share of the boundary that borders protected land" {

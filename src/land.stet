@@ -1,5 +1,6 @@
 // A set of tracts, each with the id of its parcel, that can be searched by place.
-import ./borders { Tolerance, are_neighbors }
+import ./adjacency { Adjacency }
+import ./borders { Tolerance }
 import ./grid { Micrometers, Point, TwiceArea }
 import ./groups { Pair, all_pairs }
 import ./overlaps
@@ -11,20 +12,20 @@ pub data Plot { parcel: Text, tract: Tract }
 pub type Land { pub readonly plots: List<Plot>, index: Index }
   claim @index.items == @plots.map(plot => plot.tract.bounds())
 
-// Whether the plots at these positions are neighbors.
-pub spec fn is_border(plots: [Plot], pair: Pair, tolerance: Tolerance) -> Bool {
+// Whether the plots at these positions are neighbors, along a border or across a road.
+pub spec fn is_border(plots: [Plot], pair: Pair, adjacency: Adjacency) -> Bool {
   plots.get(pair.first) is some(first)
     and plots.get(pair.second) is some(second)
-    and are_neighbors(first.tract, second.tract, tolerance)
+    and adjacency.joins(first.tract, second.tract)
 }
 
 // What comparing every plot with every other would find.
-pub spec fn all_borders(plots: [Plot], tolerance: Tolerance) -> List<Pair> {
+pub spec fn all_borders(plots: [Plot], adjacency: Adjacency) -> List<Pair> {
   claim if plots.size <= 1 << 56 {
-    every pair: Pair { result.has(pair) == is_border(plots, pair, tolerance) }
+    every pair: Pair { result.has(pair) == is_border(plots, pair, adjacency) }
   }
 
-  all_pairs(Size.of(plots.size) else 0).filter(pair => is_border(plots, pair, tolerance))
+  all_pairs(Size.of(plots.size) else 0).filter(pair => is_border(plots, pair, adjacency))
 }
 
 // The area of the plots at these positions, without their holes.
@@ -68,40 +69,40 @@ pub fn Land.area(self) -> TwiceArea {
   @plots.sum(plot => plot.tract.area())
 }
 
-// The positions of the plots that may touch the tract, or nearly, in order.
-pub fn Land.close_to(self, tract: Tract, tolerance: Tolerance) -> List<Size> {
+// The positions of the plots that may adjoin the tract, or nearly, in order.
+pub fn Land.close_to(self, tract: Tract, adjacency: Adjacency) -> List<Size> {
   claim every at in result { at < @plots.size }
   claim every at, plot in @plots {
-    if are_neighbors(tract, plot.tract, tolerance) { result.has(at) }
+    if adjacency.joins(tract, plot.tract) { result.has(at) }
   }
 
   prove every at, plot in @plots {
-    if are_neighbors(tract, plot.tract, tolerance) {
-      grid.are_within(tract.bounds(), @index.items[at], tolerance)
+    if adjacency.joins(tract, plot.tract) {
+      grid.are_within(tract.bounds(), @index.items[at], adjacency.reach())
     }
   } by {
-    borders.neighbors_are_close(tract, plot.tract, tolerance)
+    adjacency.joined_are_close(tract, plot.tract)
   }
 
-  @index.meeting(tract.bounds().grown(borders.reach(tolerance))).sorted()
+  @index.meeting(tract.bounds().grown(adjacency.reach())).sorted()
 }
 
-// Each pair of its own plots that may touch, once.
-pub fn Land.close_pairs(self, tolerance: Tolerance) -> List<Pair> {
+// Each pair of its own plots that may adjoin, once.
+pub fn Land.close_pairs(self, adjacency: Adjacency) -> List<Pair> {
   claim every pair in result { 0 <= pair.first < pair.second < @plots.size }
   claim every pair: Pair {
-    if pair.first < pair.second and is_border(@plots, pair, tolerance) { result.has(pair) }
+    if pair.first < pair.second and is_border(@plots, pair, adjacency) { result.has(pair) }
   }
 
   var pairs = List<Pair>()
   for first, plot in @plots {
     invariant every pair: Pair {
-      if pair.first < min(first, pair.second) and is_border(@plots, pair, tolerance) {
+      if pair.first < min(first, pair.second) and is_border(@plots, pair, adjacency) {
         pairs.has(pair)
       }
     }
 
-    later = @close_to(plot.tract, tolerance).filter(second => first < second)
+    later = @close_to(plot.tract, adjacency).filter(second => first < second)
     pairs.append(later.map(second => Pair { first, second }))
   }
 
@@ -111,7 +112,7 @@ pub fn Land.close_pairs(self, tolerance: Tolerance) -> List<Pair> {
 pub fn Land.first_overlap(self, tolerance: Tolerance) -> Overlap? {
   claim if @plots.size <= 1 { result is none }
 
-  for pair in @close_pairs(tolerance) {
+  for pair in @close_pairs(Adjacency { tolerance }) {
     if @plots[pair.first].overlap(@plots[pair.second], tolerance) is some(overlap) {
       return overlap
     }

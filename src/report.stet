@@ -7,7 +7,7 @@ import ./county { Correction }
 import ./figures
 import ./grid { Unit }
 import ./land { Mismatch, Overlap }
-import ./review { Review, SentBack, Sheet }
+import ./review { Neighbor, Review, SentBack, Sheet }
 
 fn line(text: Str) -> Text { "{printf.replace_control_chars(text)}\n" }
 fn heading(title: Str) -> Text { line("== {title} ==") }
@@ -100,6 +100,14 @@ fn warnings(sheet: Sheet, review: Review, unit: Unit) -> List<Text> {
   notes
 }
 
+// In a tie, a shared border goes before a road. Lengths tie if they're printed alike, since
+// rounding onto the grid may have put a millimeter between them.
+fn borders_first(neighbors: [Neighbor], unit: Unit) -> List<Neighbor> {
+  neighbors
+    .chunks_by(neighbor => figures.length(neighbor.border, unit))
+    .flat_map(tied => tied.sorted_by(neighbor => neighbor.is_across_road))
+}
+
 fn scored_sheet(sheet: Sheet, review: Review, unit: Unit) -> Text {
   var rows: List<List<Text>> = [
     ["Parcels", sheet.application.parcels.join(", ")],
@@ -108,9 +116,10 @@ fn scored_sheet(sheet: Sheet, review: Review, unit: Unit) -> Text {
     ["Protected frontage", figures.length(sheet.frontage.protected, unit)],
   ]
 
-  for neighbor in sheet.neighbors {
+  for neighbor in borders_first(sheet.neighbors, unit) {
     border = figures.length(neighbor.border, unit)
-    rows.push(["", "{border} with {neighbor.parcel} in {block_name(neighbor.block)}"])
+    way = if neighbor.is_across_road { ", across a road" } else { "" }
+    rows.push(["", "{border} with {neighbor.parcel} in {block_name(neighbor.block)}{way}"])
   }
 
   for block in sheet.blocks {

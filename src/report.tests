@@ -1,7 +1,9 @@
 import ./county { County }
 import ./gml { Feature }
+import ./obstacles { Obstacles }
+import ./roads { Roads }
 import ./roll { Roll }
-import ./shapes { feature }
+import ./shapes { feature, polygon }
 
 const field = "0,0 100,0 100,100 0,100"
 const east = "100,0 200,0 200,100 100,100"
@@ -77,4 +79,22 @@ test "the summary has the largest of a farm's blocks, and its sheet has them all
   text = report_of(features, "1,protected,\n2,applicant,Oak\n")
   expect text.contains("2.500 ha  100.00 m  2.000 ha  enlarges B1; stands alone\n")
   expect text.contains("2.000 ha, enlarges B1") and text.contains("1.500 ha, stands alone")
+}
+
+test "rows are longest first, and in a tie a shared border goes before a road" {
+  outlines = [
+    field,
+    "0,110 50.001,110 50,200 0,200",
+    "100,0 200,0 200,50 100,50",
+    "-90,0 -9,0 -9,60 -90,60",
+  ]
+  county = County(List.filled_by(4, id => feature("{id}", outlines[id])), :meters)
+  roads = Roads(20, :meters, Obstacles(outlines.map(outline => polygon(outline)), :meters))
+  roll = Roll.read("parcel,status\n0,applicant\n1,protected\n2,protected\n3,protected\n")
+  expect write(Review.of(county, roll, 2, roads), :meters).contains("""
+    Protected frontage  160.00 m
+                        60.00 m with 3 in B3, across a road
+                        50.00 m with 2 in B2
+                        50.00 m with 1 in B1, across a road
+    """)
 }

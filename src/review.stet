@@ -1,15 +1,18 @@
 // Works out a sheet for each application. Each is judged as if it were the only one accepted.
 import ./accepted { NewBlock, are_blocks_of }
+import ./adjacency { Adjacency }
 import ./blocks { Link, Preserve, is_border_across }
-import ./borders { Tolerance, are_neighbors }
+import ./borders { Tolerance }
 import ./county { Correction, County, plots_have_the_drawn_area }
 import ./frontage { Frontage }
 import ./grid { Micrometers, TwiceArea }
 import ./groups
 import ./land { Land, Mismatch }
+import ./roads { Roads }
 import ./roll { Application, Roll }
 
-pub data Neighbor { parcel: Text, block: Size, border: Micrometers }
+// One that has a border and is across a road too is listed once for each.
+pub data Neighbor { parcel: Text, block: Size, is_across_road: Bool, border: Micrometers }
 
 pub data Sheet {
   application: Application,
@@ -80,21 +83,33 @@ fn neighbors_of(preserve: Preserve, links: [Link]) -> List<Neighbor> {
     any link in links { neighbor.has_plot(preserve, link.theirs) }
   }
 
-  var lengths = Map<(Text, Size), Micrometers>()
+  var lengths = Map<(Text, Size, Bool), Micrometers>()
   for link in links {
-    key = (preserve.land.plots[link.theirs].parcel, preserve.block_of[link.theirs])
-    lengths.get_or_insert(key, 0) += link.border.length
+    (parcel, block) = (preserve.land.plots[link.theirs].parcel, preserve.block_of[link.theirs])
+    if link.border is some(border) {
+      lengths.get_or_insert((parcel, block, false), 0) += border.length
+    }
+
+    if link.crossing is some(crossing) {
+      lengths.get_or_insert((parcel, block, true), 0) += crossing.length()
+    }
   }
 
-  neighbors = lengths.map((key, border) => Neighbor { parcel: key.0, block: key.1, border })
+  neighbors = lengths.map((key, border) => Neighbor {
+    parcel: key.0,
+    block: key.1,
+    is_across_road: key.2,
+    border,
+  })
+
   neighbors.sorted_by(neighbor => -neighbor.border)
 }
 
 fn mismatches_of(farm: Land, protected: Land, tolerance: Tolerance) -> List<Mismatch> {
-  inner = farm.close_pairs(tolerance)
+  inner = farm.close_pairs(Adjacency { tolerance })
     .filter_map(pair => farm.plots[pair.first].mismatch(farm.plots[pair.second], tolerance))
   inner + farm.plots.flat_map(plot => {
-    nearby = protected.close_to(plot.tract, tolerance)
+    nearby = protected.close_to(plot.tract, Adjacency { tolerance })
     nearby.filter_map(other => plot.mismatch(protected.plots[other], tolerance))
   })
 }
@@ -104,7 +119,7 @@ fn overlaps_with_other_farms(farm: Land, applicants: Land, tolerance: Tolerance)
   own = Set.of(farm.plots.map(plot => plot.parcel))
   var found = List<Mismatch>()
   for plot in farm.plots {
-    for at in applicants.close_to(plot.tract, tolerance) {
+    for at in applicants.close_to(plot.tract, Adjacency { tolerance }) {
       other = applicants.plots[at]
       if own.has(other.parcel) { continue }
       if plot.overlap(other, tolerance) is some(overlap) { found.push(:overlap(overlap)) }
@@ -116,7 +131,7 @@ fn overlaps_with_other_farms(farm: Land, applicants: Land, tolerance: Tolerance)
 
 spec fn adjoins(farm: Land, preserve: Preserve, at: Int) -> Bool {
   preserve.land.plots.get(at) is some(theirs)
-    and any ours in farm.plots { are_neighbors(ours.tract, theirs.tract, preserve.tolerance) }
+    and any ours in farm.plots { preserve.adjacency.joins(ours.tract, theirs.tract) }
 }
 
 // Whether the sheet lists every protected parcel that's the farm's neighbor, and no other.
@@ -139,20 +154,19 @@ fn assess(application: Application, farm: Land, preserve: Preserve, applicants: 
   claim result.area == farm.plots.sum(plot => plot.tract.net_area())
   claim result.lists_its_neighbors(preserve) and are_blocks_of(result.blocks, farm, preserve)
 
-  tolerance = preserve.tolerance
-  inner = blocks.links_within(farm, tolerance)
-  outer = blocks.links_between(farm, preserve.land, tolerance)
+  adjacency = preserve.adjacency
+  inner = blocks.links_within(farm, adjacency)
+  outer = blocks.links_between(farm, preserve.land, adjacency)
   prove every link in outer {
-    is_border_across(farm, preserve.land, link.pair(), tolerance)
+    is_border_across(farm, preserve.land, link.pair(), adjacency)
   }
 
   prove every at in 0..preserve.land.plots.size {
     adjoins(farm, preserve, at) == any link in outer { link.theirs == at }
   } by {
-    if farm.plots.find_where(
-      ours => are_neighbors(ours.tract, preserve.land.plots[at].tract, tolerance)
-    ) is some(first) {
-      prove is_border_across(farm, preserve.land, groups.Pair { first, second: at }, tolerance)
+    if farm.plots.find_where(ours => adjacency.joins(ours.tract, preserve.land.plots[at].tract))
+        is some(first) {
+      prove is_border_across(farm, preserve.land, groups.Pair { first, second: at }, adjacency)
     }
   }
 
@@ -162,8 +176,8 @@ fn assess(application: Application, farm: Land, preserve: Preserve, applicants: 
     frontage: Frontage.of(farm, inner, outer),
     neighbors: neighbors_of(preserve, outer),
     blocks: accepted.blocks_with(farm, preserve, inner, outer),
-    mismatches: mismatches_of(farm, preserve.land, tolerance)
-      + overlaps_with_other_farms(farm, applicants, tolerance),
+    mismatches: mismatches_of(farm, preserve.land, adjacency.tolerance)
+      + overlaps_with_other_farms(farm, applicants, adjacency.tolerance),
     farm: proof_only(farm),
   }
 }
@@ -172,7 +186,12 @@ spec fn applications_in(sheets: [Sheet], sent_back: [SentBack]) -> List<Applicat
   sheets.map(sheet => sheet.application) + sent_back.map(sheet => sheet.application)
 }
 
-pub fn Review.of(county: County, roll: Roll, tolerance: Tolerance) -> Review {
+pub fn Review.of(
+  county: County,
+  roll: Roll,
+  tolerance: Tolerance,
+  take roads: Roads? = none,
+) -> Review {
   // No application is dropped or repeated.
   claim result.sheets.size + result.sent_back.size == roll.applications.size
   claim is_permutation(applications_in(result.sheets, result.sent_back), roll.applications)
@@ -199,8 +218,11 @@ pub fn Review.of(county: County, roll: Roll, tolerance: Tolerance) -> Review {
       and are_blocks_of(sheet.blocks, sheet.farm, result.preserve)
   }
 
+  // Land adjoins by the rules that were asked for.
+  claim result.preserve.adjacency.tolerance == tolerance
+  claim identical(result.preserve.adjacency.roads, old roads)
+
   // The protected land is every protected parcel that isn't reported as left out.
-  claim result.preserve.tolerance == tolerance
   claim county.draws(
     roll.protected.filter(parcel => county.accepts(parcel, tolerance)),
     result.preserve.land.plots,
@@ -209,7 +231,7 @@ pub fn Review.of(county: County, roll: Roll, tolerance: Tolerance) -> Review {
     == roll.protected.filter(parcel => not county.accepts(parcel, tolerance))
 
   (protected, left_out) = county.survey(roll.protected, tolerance)
-  preserve = Preserve(protected, tolerance)
+  preserve = Preserve(protected, Adjacency { tolerance, roads })
 
   // An applicant's faults are reported with its own application, below.
   (applicants, _) = county.survey(roll.applicants(), tolerance)

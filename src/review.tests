@@ -1,5 +1,6 @@
 import ./gml { Feature }
-import ./shapes { feature }
+import ./obstacles { Obstacles }
+import ./shapes { feature, polygon }
 
 const field = "0,0 10,0 10,10 0,10"
 const east = "10,0 20,0 20,10 10,10"
@@ -181,4 +182,43 @@ test "a farm is sent back or warned for each overlap with a parcel on the roll" 
 
     expect found.sorted() == expected
   }
+}
+
+// Each parcel has an id and an outline. A road is up to 5 m wide.
+fn review_with_roads(parcels: [(Str, Str)], rows: Str) -> Review {
+  county = County(parcels.map(((id, outline)) => feature(id, outline)), :meters)
+  obstacles = Obstacles(parcels.map(((_, outline)) => polygon(outline)), :meters)
+  Review.of(county, Roll.read("parcel,status,farm\n{rows}"), 2, Roads(5, :meters, obstacles))
+}
+
+const across = "14,0 24,0 24,10 14,10"
+
+test "a road joins protected land, and adds no area" {
+  review = review_with_roads([("1", field), ("2", across)], "1,protected,\n2,protected,\n")
+  expect review.preserve.blocks.map(block => block.area) == [200 * square_meter]
+}
+
+test "a road between a farm's own pieces is left out of its boundary" {
+  sheet = review_with_roads([("1", field), ("1", across)], "1,applicant,\n").sheets[0]
+  expect sheet.frontage.boundary == 60 * meter and sheet.blocks.size == 1
+}
+
+test "outline that faces two copies of a protected parcel is frontage once" {
+  parcels = [("1", field), ("2", across), ("3", across)]
+  sheet = review_with_roads(parcels, "1,applicant,\n2,protected,\n3,protected,\n").sheets[0]
+  expect sheet.frontage.protected == 10 * meter and sheet.neighbors.size == 2
+}
+
+test "a neighbor has a row for a border and one for a road" {
+  parcels = [("1", field), ("2", "-14,0 -4,0 -4,5 -14,5"), ("3", "10,0 20,0 20,10 14,10 14,5 10,5")]
+  sheet = review_with_roads(parcels, "1,applicant,\n2,protected,\n3,protected,\n").sheets[0]
+  expect sheet.neighbors.map(row => (row.parcel, row.is_across_road)).sorted()
+    == [("2", true), ("3", false), ("3", true)]
+  expect sheet.frontage.protected == 15 * meter
+}
+
+test "a faulty protected parcel is in the way, and is no neighbor" {
+  parcels = [("1", field), ("2", across), ("3", "11,0 13,10 13,0 11,10")]
+  review = review_with_roads(parcels, "1,applicant,\n2,protected,\n3,protected,\n")
+  expect review.sheets[0].neighbors.is_empty() and review.left_out.size == 1
 }

@@ -81,12 +81,12 @@ spec fn is_setting(
   farm.plots.size <= 1 << 48
     and preserve.block_of.size <= 1 << 48
     and bordered.size <= 1 << 48
-    and are_links_within(inner, farm, preserve.tolerance)
-    and are_links_between(outer, farm, preserve.land, preserve.tolerance)
+    and are_links_within(inner, farm, preserve.adjacency)
+    and are_links_between(outer, farm, preserve.land, preserve.adjacency)
     and every link in outer {
-      blocks.is_border_across(farm, preserve.land, link.pair(), preserve.tolerance)
+      blocks.is_border_across(farm, preserve.land, link.pair(), preserve.adjacency)
     }
-    and every link in inner { is_border(farm.plots, link.pair(), preserve.tolerance) }
+    and every link in inner { is_border(farm.plots, link.pair(), preserve.adjacency) }
     and is_ascending(bordered)
     and every block: Size {
       bordered.has(block) == any link in outer { preserve.block_of.get(link.theirs) == block }
@@ -102,8 +102,8 @@ proof fn one_block_is_joined(farm: Land, preserve: Preserve, a: Int, b: Int) {
   claim are_joined(farm, preserve, farm.plots.size + a, farm.plots.size + b)
 
   own = farm.plots.size
-  present = all_borders(preserve.land.plots, preserve.tolerance)
-  all = all_borders(farm.plots + preserve.land.plots, preserve.tolerance)
+  present = all_borders(preserve.land.plots, preserve.adjacency)
+  all = all_borders(farm.plots + preserve.land.plots, preserve.adjacency)
   prove every pair in present { are_connected(all, own + pair.first, own + pair.second) } by {
     groups.pairs_are_connected(all, Pair { first: own + pair.first, second: own + pair.second })
   }
@@ -140,7 +140,7 @@ proof fn border_is_a_pair(
   require is_border(
     farm.plots + preserve.land.plots,
     Pair { first: a, second: b },
-    preserve.tolerance,
+    preserve.adjacency,
   )
   claim are_connected(
     pairs,
@@ -156,13 +156,13 @@ proof fn border_is_a_pair(
       farm,
       preserve.land,
       Pair { first: a, second: b - own },
-      preserve.tolerance,
+      preserve.adjacency,
     )
     if outer.first_where(link => link.ours == a and link.theirs == b - own) is some(link) {
       groups.pairs_are_connected(pairs, outer_pair(preserve, own, bordered, link))
     }
   } else {
-    present = all_borders(preserve.land.plots, preserve.tolerance)
+    present = all_borders(preserve.land.plots, preserve.adjacency)
     groups.pairs_are_connected(present, Pair { first: a - own, second: b - own })
   }
 }
@@ -186,14 +186,14 @@ proof fn pair_is_a_chain(
   )
 
   own = farm.plots.size
-  all = all_borders(farm.plots + preserve.land.plots, preserve.tolerance)
+  all = all_borders(farm.plots + preserve.land.plots, preserve.adjacency)
   if outer.first_where(link => outer_pair(preserve, own, bordered, link) == pair) is some(link) {
     back = plot_of(preserve, own, bordered, pair.second)
     groups.pairs_are_connected(all, Pair { first: link.ours, second: own + link.theirs })
     there_and_back(farm, preserve, bordered, own + link.theirs, back)
     groups.chains_join(all, link.ours, own + link.theirs, back)
   } else {
-    prove is_border(farm.plots, pair, preserve.tolerance)
+    prove is_border(farm.plots, pair, preserve.adjacency)
   }
 }
 
@@ -210,7 +210,7 @@ proof fn stands_for_borders(
 
   own = farm.plots.size
   plots = farm.plots + preserve.land.plots
-  all = all_borders(plots, preserve.tolerance)
+  all = all_borders(plots, preserve.adjacency)
   prove every pair in all {
     are_connected(
       pairs,
@@ -218,11 +218,7 @@ proof fn stands_for_borders(
       node_of(preserve, own, bordered, pair.second),
     )
   } by {
-    borders.neighbors_from_either_side(
-      plots[pair.first].tract,
-      plots[pair.second].tract,
-      preserve.tolerance,
-    )
+    preserve.adjacency.joins_either_way(plots[pair.first].tract, plots[pair.second].tract)
     groups.connects_both_ways(
       pairs,
       node_of(preserve, own, bordered, pair.first),
