@@ -32,6 +32,17 @@ application, and that column is optional. A road is never checked or reported, e
 | `--units` | The map's unit: `meters`, `feet` or `survey-feet`. It's required, since a wrong guess would spoil every figure. Areas are in hectares for meters, and otherwise in acres. |
 | `--id-field NAME` | The property or attribute that has a parcel's id. The default is its `gml:id`, or else its `fid`. |
 | `--tolerance MM` | How far a corner may be from a line and still be on it. The default is 2. Use 20 for a map that's only given to the centimeter. A contact that reaches less than five times this, both east to west and north to south, is a corner. |
+| `--road-width W` | The widest road to look across, as a whole number from 1 to 150 in the map's units. Without it, only a shared border counts. |
+
+**Roads.** With `--road-width`, a point on an outline faces the land that's straight out from it over
+open ground, more than 10 cm away and at most W plus the tolerance. Two pieces are neighbors across a
+road when each faces the other along at least W in all, unless they touch or overlap without sharing a
+border. Such neighbors join blocks and give frontage as a shared border does, and have a row of their
+own, such as `800.00 m with 101 in B1, across a road`. A road adds no area.
+
+Open ground is ground in no parcel on the map, so **a stream, or a parcel that's left off the map, looks
+like a road.** Every parcel is in the way, on the roll or not, and a faulty one as far as it can be
+read. If the county draws its roads as parcels, give them the status `road`.
 
 It exits with 0 if all is well, 1 if the report has a correction or a warning in it, 2 if the input
 can't be used, and 3 if the report couldn't be written (or 141 if that's for a closed pipe).

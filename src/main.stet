@@ -6,10 +6,12 @@ import io
 import system
 import ./borders { Tolerance }
 import ./county { County }
-import ./gml { Feature }
+import ./gml { Contents }
 import ./grid { Unit }
+import ./obstacles { Obstacles }
 import ./report
 import ./review { Review }
+import ./roads { RoadWidth, Roads }
 import ./roll { Roll }
 import ./systems
 
@@ -20,6 +22,7 @@ data Options {
   units: Unit,  // what the map's coordinates are in
   id_field: Text?,  // the property that has a parcel's id, if that isn't its gml:id or fid
   tolerance: Tolerance = borders.default_tolerance,  // how far a corner may be from a line it's on
+  road_width: RoadWidth?,  // the widest road to look across, in the map's units
 }
 
 Options is cli.Cli {
@@ -27,7 +30,8 @@ Options is cli.Cli {
   roll as "ROLL",
   units as "--units",
   id_field as "--id-field NAME",
-  tolerance as "--tolerance MM"
+  tolerance as "--tolerance MM",
+  road_width as "--road-width W"
 }
 
 // Nothing can be reported, and the message says why.
@@ -38,10 +42,12 @@ fn read_roll(file: cli.File) -> Roll {
   Roll.read(text) catch e { fail BadInput { message: "{file}: {e.message}" } }
 }
 
-fn read_features(file: cli.File, id_field: Text?, wanted: [Text]) -> List<Feature> {
-  var parser = gml.Reader.open(id_field, wanted, none), input = io.reader(file.path())
+fn read_contents(options: Options, board: Roll) -> Contents {
+  open_ground = options.road_width.map(_ => board.roads)
+  var parser = gml.Reader.open(options.id_field, board.parcels(), open_ground)
+  var input = io.reader(options.map.path())
   while input.next() is some(chunk) { parser.feed(chunk) }
-  parser.finish().features
+  parser.finish()
 }
 
 fn explain(reason: systems.Unsuitable) -> Text {
@@ -53,8 +59,8 @@ fn explain(reason: systems.Unsuitable) -> Text {
   }
 }
 
-fn read_county(options: Options, wanted: [Text]) -> County {
-  features = read_features(options.map, options.id_field, wanted) catch e {
+fn read_map(options: Options, board: Roll) -> (County, Roads?) {
+  Contents { features, obstacles } = read_contents(options, board) catch e {
     fail match e {
       io.Error(error) => BadInput { message: error.unquoted() }
       gml.BadXml(error) => BadInput {
@@ -63,7 +69,7 @@ fn read_county(options: Options, wanted: [Text]) -> County {
     }
   }
 
-  if features.is_empty() and not wanted.is_empty() {
+  if features.is_empty() and not board.parcels().is_empty() {
     fail BadInput {
       message: "{options.map}: none of the roll's parcels is on the map. Check --id-field",
     }
@@ -73,12 +79,16 @@ fn read_county(options: Options, wanted: [Text]) -> County {
     fail BadInput { message: "{options.map}: {explain(reason)}" }
   }
 
-  County(features, options.units)
+  roads = options.road_width.map(
+    width => Roads(width, options.units, Obstacles(obstacles, options.units))
+  )
+  (County(features, options.units), roads)
 }
 
 fn read_review(options: Options) -> Review {
   board = read_roll(options.roll)
-  Review.of(read_county(options, board.parcels()), board, options.tolerance)
+  (drawn, roads) = read_map(options, board)
+  Review.of(drawn, board, options.tolerance, roads)
 }
 
 fn report_error(exit_code: u8, message: Str) -> u8 {
