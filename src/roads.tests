@@ -1,3 +1,4 @@
+import random
 import ./shapes { polygon, tract }
 
 const field = "0,0 100,0 100,100 0,100"
@@ -82,4 +83,92 @@ test "outline that's on a shared border faces nothing" {
   stepped = "100.5,0 200,0 200,100 110,100 110,30 100.5,30"
   expect sides(field, stepped) == both(100)
   expect sides(field, stepped, tolerance: 1000) == both(70)
+}
+
+// The model follows one line at a time, in meters, through outlines that may be at any angle.
+type Place = (F64, F64)
+
+fn sides_of(ring: [Place]) -> List<(Place, Place)> {
+  List.filled_by(ring.size, at => (ring[at], ring[(at + 1) % ring.size]))
+}
+
+// How far the line goes before each time that it crosses the ring.
+fn hits(from: Place, step: Place, ring: [Place]) -> List<F64> {
+  sides_of(ring).filter_map(((a, b)) => {
+    (first, second) = (
+      step.0 * (a.1 - from.1) - step.1 * (a.0 - from.0),
+      step.0 * (b.1 - from.1) - step.1 * (b.0 - from.0),
+    )
+    if (first > 0.0) == (second > 0.0) { return none }
+    share = first / (first - second)
+    some(
+      step.0 * (a.0 + share * (b.0 - a.0) - from.0) + step.1 * (a.1 + share * (b.1 - a.1) - from.1)
+    )
+  })
+}
+
+fn model_faces(edge: Edge, meters: F64, target: [Place], rings: [List<Place>]) -> Bool {
+  length = F64(Int(edge.length())) / 1000.0
+  (x, y) = (F64(edge.to.x - edge.from.x) / length, F64(edge.to.y - edge.from.y) / length)
+  from = (F64(edge.from.x) / 1000.0 + meters * x, F64(edge.from.y) / 1000.0 + meters * y)
+  distance = hits(from, (y, -x), target).filter(hit => hit > 0.0).min() else return false
+  0.1 < distance <= 30.002 and rings.all(ring => {
+    ahead = hits(from, (y, -x), ring).filter(hit => hit > 0.0015)
+    ahead.size % 2 == 0 and ahead.all(hit => hit >= distance - 0.0015)
+  })
+}
+
+fn random_ring(corners: Size, size: Int, edit rng: random.Rng) -> List<Place> {
+  (x, y) = (rng.below(40_000), rng.below(40_000))
+  var ring = List<Place>()
+  for _ in 0..corners {
+    ring.push((F64(x + rng.below(size)) / 1000.0, F64(y + rng.below(size)) / 1000.0))
+  }
+
+  ring
+}
+
+// Returns how many of the points that were tried face the other triangle.
+fn check_lines(seed: u32) -> Int {
+  var rng = random.new(seed)
+  var rings: List<List<Place>> = [
+    random_ring(3, 40_000, edit rng),
+    random_ring(3, 40_000, edit rng),
+  ]
+  for _ in 0..rng.below(5) {
+    rings.push(random_ring(4, rng.between(500, 50_000), edit rng))
+  }
+
+  outlines = rings.map(ring => ring.map(((x, y)) => "{x},{y}").join(" "))
+  roads = Roads(30, :meters, Obstacles(outlines.map(outline => polygon(outline)), :meters))
+  (ours, theirs) = (tract(outlines[0]), tract(outlines[1]))
+  facings = roads.side(ours, theirs, 2).facings
+
+  var count = 0
+  for edge in ours.edges() {
+    found = facings.filter(facing => facing.edge == edge).flat_map(facing => facing.spans)
+    for at in 5000..Int(edge.length()) - 5000 by 200_000 {
+      // The grid can't say which side of a shadow a point is on, if it's within 2 mm.
+      answers = [-0.002, 0.0, 0.002].map(
+        shift => model_faces(edge, F64(at) / 1.0e6 + shift, rings[1], rings)
+      )
+      expect answers.has(found.any(span => span.from <= at < span.to))
+      if answers[1] { count += 1 }
+    }
+  }
+
+  count
+}
+
+test "a point faces a piece just if a line straight out gets there over open ground" (seed: u32) {
+  _ = check_lines(seed)
+}
+
+test "many of the triangles face each other" {
+  var facing = 0
+  for seed in 0..60 {
+    if check_lines(u32(seed)) > 0 { facing += 1 }
+  }
+
+  expect facing >= 20
 }
