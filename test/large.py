@@ -49,8 +49,8 @@ def check(name, actual, expected, boundary, block_boundary):
         assert abs(got - wanted) <= slack, f"{name}: expected {expected}, but got {actual}"
 
 
-def brick_county(size):
-    """Parcels of 200 m by 100 m, with each row set off by half a parcel."""
+def brick_county(size, road=0, *options):
+    """Parcels of 200 m by 100 m, with each row set off by half a parcel. There may be a road between rows."""
     rng = random.Random(1)
     cells = [(column, row) for row in range(size) for column in range(size)]
     status = {cell: rng.choices(["protected", "applicant", None], [4, 1, 5])[0] for cell in cells}
@@ -60,8 +60,11 @@ def brick_county(size):
         lengths |= {(column - shift + row % 2, row + step): 100 for shift in (0, 1) for step in (-1, 1)}
         return {cell: length for cell, length in lengths.items() if status.get(cell) == "protected"}
 
-    parcels = ((f"{c}-{r}", status[c, r], [box(200 * c + 100 * (r % 2), 100 * r, 200, 100)]) for c, r in cells)
-    sheets = run(f"{size * size} parcels", parcels)
+    def outline(column, row):
+        return [box(200 * column + 100 * (row % 2), (100 + road) * row, 200, 100)]
+
+    parcels = (("%d-%d" % cell, status[cell], outline(*cell)) for cell in cells)
+    sheets = run(" ".join([f"{size * size} parcels", *options]), parcels, *options)
     applicants = [cell for cell in cells if status[cell] == "applicant"]
     assert len(sheets) == len(applicants)
     for cell in applicants:
@@ -83,6 +86,19 @@ def long_border(count, tolerance):
     check("above", sheets["above"], [count / 100, count, count / 50], 2 * count + 200, 4 * count + 400)
 
 
+def long_road(count):
+    """A road with many corners along one side, and a house lot in it every 100 m."""
+    below = [(count, -100)] + [(x, 0) for x in range(count, -1, -1)] + [(0, -100)]
+    above = [(0, 120), (0, 20), (count, 20), (count, 120)]
+    lots = [(f"lot{x}", None, [box(x + 0.5, 5, 10, 10)]) for x in range(0, count, 100)]
+    parcels = [("below", "protected", [below]), ("above", "applicant", [above])] + lots
+    _, frontage, block = run("a long road", parcels, "--road-width", "150")["above"]
+
+    # Rounding may move each end of each lot by 0.71 mm.
+    assert abs(frontage - 0.9 * count) <= 0.005 + 2 * len(lots) * 0.00071, frontage
+    assert abs(block - count / 50) <= 0.0005 + (4 * count + 400) * 0.00071 / 10_000, block
+
+
 def many_holes(size):
     """A farm with protected land in each of its holes."""
     holes = [box(20 * x + 5, 20 * y + 5, 10, 10) for x in range(size) for y in range(size)]
@@ -92,7 +108,11 @@ def many_holes(size):
     check("farm", sheets["farm"], expected, 80 * size + 40 * len(holes), 80 * size)
 
 
-brick_county(int(sys.argv[1]) if len(sys.argv) > 1 else 200)
+width = int(sys.argv[1]) if len(sys.argv) > 1 else 200
+brick_county(width)
+brick_county(width, 20, "--road-width", "20")
+brick_county(width, 20, "--road-width", "99")  # Any wider, and 100 m wouldn't be enough to face along.
+long_road(100_000)
 long_border(100_000, 2)
 long_border(100_000, 300)  # Now every edge is shorter than five tolerances.
 many_holes(60)
