@@ -84,7 +84,21 @@ fn neighbors_of(preserve: Preserve, links: [Link]) -> List<Neighbor> {
   }
 
   var lengths = Map<(Text, Size, Bool), Micrometers>()
-  for link in links {
+  for done, link in links {
+    invariant every earlier in links[..done] {
+      preserve.land.plots.get(earlier.theirs) is some(plot)
+        and preserve.block_of.get(earlier.theirs) is some(block)
+        and lengths.has((plot.parcel, block, earlier.border is none))
+    }
+
+    invariant every key, _ in lengths {
+      any earlier in links {
+        preserve.land.plots.get(earlier.theirs) is some(plot)
+          and plot.parcel == key.0
+          and preserve.block_of.get(earlier.theirs) == key.1
+      }
+    }
+
     (parcel, block) = (preserve.land.plots[link.theirs].parcel, preserve.block_of[link.theirs])
     if link.border is some(border) {
       lengths.get_or_insert((parcel, block, false), 0) += border.length

@@ -25,7 +25,7 @@ fn Roads.reach(self, tolerance: Tolerance) -> Int { @width + 1000 * tolerance }
 pub fn Roads.margin(self, tolerance: Tolerance) -> Int { @reach(tolerance).ceil_div(1000) }
 
 // A length of just the width counts, though the grid may have taken up to a millimeter off it.
-fn Roads.is_enough(self, length: Micrometers) -> Bool { (length + 500) / 1000 >= @width / 1000 }
+fn Roads.is_enough(self, length: Micrometers) -> Bool { length >= @width / 1000 * 1000 - 500 }
 
 // The parts of our edge from which a line straight out reaches theirs, over open ground alone.
 fn Roads.view(self, ours: Edge, theirs: Edge, tolerance: Tolerance) -> List<Span> {
@@ -134,7 +134,9 @@ pub proof fn across_from_either_side(roads: Roads, a: Tract, b: Tract, tolerance
 
 // Whichever tract is taken first, there's a crossing of the same length, or there's none.
 pub proof fn same_length_from_either_side(roads: Roads, a: Tract, b: Tract, tolerance: Tolerance) {
-  claim roads.crossing(a, b, tolerance)?.length() == roads.crossing(b, a, tolerance)?.length()
+  claim if roads.crossing(a, b, tolerance) returns there {
+    if roads.crossing(b, a, tolerance) returns back { there?.length() == back?.length() }
+  }
 
   across_from_either_side(roads, a, b, tolerance)
 }

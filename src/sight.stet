@@ -75,6 +75,16 @@ pub fn Profile.halfway(self, ours: Edge, at: Size) -> Point {
   place(ours, at, Int(@depth(at) / fine / 2))
 }
 
+// For how many steps, up to the limit, a value that falls steadily is above zero.
+fn steps_above_zero(value: i128, fall: i128, limit: Size) -> Size {
+  require fall >= 0
+  claim result <= limit
+  claim every step in 0..limit { (step < result) == (value - fall * step > 0) }
+
+  if value <= 0 { return 0 }
+  if fall == 0 { limit } else { Size(min((value - 1) / fall + 1, limit)) }
+}
+
 // The part of the span where one profile is more than the margin beyond the other. If that's
 // nothing, it's an empty span at the end that comes closest.
 fn part_beyond(span: Span, far: Profile, near: Profile, margin: Int) -> Span {
@@ -87,13 +97,15 @@ fn part_beyond(span: Span, far: Profile, near: Profile, margin: Int) -> Span {
   lead = far.depth(span.from) - near.depth(span.from) - margin
   gain = far.slope - near.slope
   width = span.to - span.from
-  if gain > 0 {
-    skipped = if lead > 0 { 0 } else { min(-lead / gain + 1, width) }
-    return Span { from: Size(span.from + skipped), to: span.to }
+  prove every at in span.from..span.to {
+    far.exact_depth(at) - near.exact_depth(at) - margin == lead + gain * (at - span.from)
   }
 
-  kept = if lead <= 0 { 0 } else if gain == 0 { width } else { min((lead - 1) / -gain + 1, width) }
-  Span { from: span.from, to: Size(span.from + kept) }
+  if gain > 0 {
+    Span { from: span.from + steps_above_zero(1 - lead, gain, width), to: span.to }
+  } else {
+    Span { from: span.from, to: span.from + steps_above_zero(lead, -gain, width) }
+  }
 }
 
 // The part of our edge from which this one is more than 10 cm away, and at most `reach`
