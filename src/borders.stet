@@ -91,7 +91,7 @@ fn lies_along_both(stretch: Stretch, tolerance: Tolerance) -> Bool {
 }
 
 // Each edge has its land on its left, so the two sides of a border run opposite ways.
-fn shared_line(ours: Edge, theirs: Edge, tolerance: Tolerance) -> Edge? {
+pub fn shared_line(ours: Edge, theirs: Edge, tolerance: Tolerance) -> Edge? {
   claim never panics
   claim if result is some(line) {
     lies_along(line, ours, tolerance)
@@ -199,7 +199,7 @@ pub fn have_a_border(tract: Tract, other: Tract, tolerance: Tolerance) -> Bool {
 }
 
 // The parts of an edge that it shares with any edge of the other tract.
-spec fn spans_beside(ours: Edge, other: Tract, tolerance: Tolerance) -> List<Span> {
+pub spec fn spans_beside(ours: Edge, other: Tract, tolerance: Tolerance) -> List<Span> {
   other.outline()
     .filter_map(theirs => shared_line(ours, theirs, tolerance))
     .map(line => Span.along(ours, line))

@@ -4,7 +4,7 @@ import ./edges { Edge }
 import ./grid { Bounds, Micrometers, Unit }
 import ./obstacles { Obstacles }
 import ./sight { Profile }
-import ./spans { Span, covered_length, uncovered }
+import ./spans { Span, covered_length, is_covered, uncovered }
 import ./tracts { Tract }
 
 // In the map's units.
@@ -27,16 +27,32 @@ pub fn Roads.margin(self, tolerance: Tolerance) -> Int { @reach(tolerance).ceil_
 // A length of just the width counts, though the grid may have taken up to a millimeter off it.
 fn Roads.is_enough(self, length: Micrometers) -> Bool { length >= @width / 1000 * 1000 - 500 }
 
+// The parcels' edges that may be between this part of our edge and the target.
+fn Roads.profiles_before(self, target: Profile, ours: Edge, part: Span) -> List<Profile> {
+  start = Bounds.between(sight.place(ours, part.from, 0), target.point(ours, part.from))
+  end = Bounds.between(sight.place(ours, part.to, 0), target.point(ours, part.to))
+  @obstacles.edges_near(start.joined(end).grown(1)).filter_map(edge => Profile.of(edge, ours))
+}
+
 // The parts of our edge from which a line straight out reaches theirs, over open ground alone.
 fn Roads.view(self, ours: Edge, theirs: Edge, tolerance: Tolerance) -> List<Span> {
+  // No micrometer counts if it's too far from theirs, or if an edge that was found is between them.
+  claim every at: Int {
+    if is_covered(result, at) {
+      Profile.of(theirs, ours) is some(target)
+        and target.is_in_range(at, @width + 1000 * tolerance)
+        and every other in @profiles_before(target, ours, target.part_in_range(@reach(tolerance))) {
+          not sight.hides(other, target, at)
+        }
+    }
+  }
+
   if not ours.opposes(theirs) { return [] }
   target = Profile.of(theirs, ours) else return []
   range = target.part_in_range(@reach(tolerance))
   if range.from == range.to { return [] }
 
-  ground = Bounds.between(sight.place(ours, range.from, 0), target.point(ours, range.from))
-    .joined(Bounds.between(sight.place(ours, range.to, 0), target.point(ours, range.to)))
-  others = @obstacles.edges_near(ground.grown(1)).filter_map(edge => Profile.of(edge, ours))
+  others = @profiles_before(target, ours, range)
 
   // A parcel that's drawn over both sides of the road has no edge between them.
   target.parts_in_view(range, others).filter(part => {
@@ -48,6 +64,14 @@ fn Roads.view(self, ours: Edge, theirs: Edge, tolerance: Tolerance) -> List<Span
 pub data Facing { edge: Edge, spans: List<Span> }
 
 fn Roads.facing(self, ours: Edge, other: Tract, tolerance: Tolerance) -> Facing? {
+  // No part of the edge is both on a border with the other and across a road from it.
+  claim if result is some(facing) {
+    facing.edge == ours and every at: Int {
+      not (is_covered(facing.spans, at)
+        and is_covered(borders.spans_beside(ours, other, tolerance), at))
+    }
+  }
+
   (whole, reach) = (Span { from: 0, to: Size(ours.length()) }, @reach(tolerance))
   far = Bounds.between(sight.place(ours, whole.from, reach), sight.place(ours, whole.to, reach))
   seen = other.edges_near(ours.bounds().joined(far).grown(1))
@@ -57,6 +81,13 @@ fn Roads.facing(self, ours: Edge, other: Tract, tolerance: Tolerance) -> Facing?
   // A wide tolerance lets a border have a gap of more than 10 cm, which isn't a road too.
   stretches = borders.stretches_along(ours, other, tolerance)
   bordered = stretches.map(stretch => Span.along(ours, stretch.line))
+  prove every theirs in other.outline() {
+    if borders.shared_line(ours, theirs, tolerance) is some(line) {
+      stretches.has(borders.Stretch { line, ours, theirs }) and bordered.has(Span.along(ours, line))
+    }
+  }
+
+  prove every span in borders.spans_beside(ours, other, tolerance) { bordered.has(span) }
   Facing { edge: ours, spans: uncovered(whole, uncovered(whole, seen) + bordered) }
 }
 

@@ -108,22 +108,23 @@ fn part_beyond(span: Span, far: Profile, near: Profile, margin: Int) -> Span {
   }
 }
 
+pub spec fn Profile.is_in_range(self, at: Int, reach: Int) -> Bool {
+  @span.from <= at < @span.to and 100_000 * fine < @exact_depth(at) <= reach * fine
+}
+
 // The part of our edge from which this one is more than 10 cm away, and at most `reach`
 // micrometers.
 pub fn Profile.part_in_range(self, reach: Int) -> Span {
   require @span.from <= @span.to
   claim result.from <= result.to
-  claim every at: Int {
-    (result.from <= at < result.to)
-      == (@span.from <= at < @span.to and 100_000 * fine < @exact_depth(at) <= reach * fine)
-  }
+  claim every at: Int { (result.from <= at < result.to) == @is_in_range(at, reach) }
 
   past_gap = part_beyond(@span, self, Profile.level(@span, 1000 * borders.narrow_gap), 0)
   part_beyond(past_gap, Profile.level(@span, reach), self, -1)
 }
 
 // Whether a line straight out from this far along our edge meets the other before the target.
-spec fn hides(other: Profile, target: Profile, at: Int) -> Bool {
+pub spec fn hides(other: Profile, target: Profile, at: Int) -> Bool {
   other.span.from <= at < other.span.to
     and blur * fine < other.exact_depth(at) < target.exact_depth(at) - blur * fine
 }
