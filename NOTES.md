@@ -60,9 +60,9 @@ These apply only with `--road-width W`.
 - Such neighbors connect blocks as a shared border does. Outline that faces a protected one is
   frontage, and outline that faces one in the same farm is left out of its boundary.
 - A sheet has a separate row for a neighbor across a road. For each two pieces, its length is the
-  shorter of the two sides that face. In a tie, a shared border goes before a road.
-- Outlines that are within 1.5 mm of each other, as rounding may leave two copies of one line, are
-  reached together. So a parcel that's drawn over another, up to the same roadside, doesn't hide it.
+  shorter of the two sides that face. If lengths are printed alike, a shared border goes before a road.
+- Outlines that are under 1 mm apart, as rounding leaves two copies of one line, are reached together.
+  So a parcel that's drawn over another, up to the same roadside, doesn't hide it.
 - A faulty parcel is in the way as far as it can be read. Each ring is closed through the positions
   that can be read, with straight lines for arcs. All of its lines are in the way, and so is all that
   its outer rings go around, less the holes that can be read.

@@ -49,6 +49,11 @@ test "any parcel that's between is in the way" {
   expect sides(field, east, [other]) == both(60)
 }
 
+test "a strip of one millimeter along either side is in the way" {
+  strip = each("100,0 100.001,0 100.001,40 100,40", "109.999,0 110,0 110,40 109.999,40")
+  expect sides(field, east, [strip]) == both(60)
+}
+
 test "a parcel that's all around is in the way, except in its hole" {
   around = "-50,-50 250,-50 250,250 -50,250"
   expect sides(field, east, [around]) is none
@@ -113,8 +118,8 @@ fn model_faces(edge: Edge, meters: F64, target: [Place], rings: [List<Place>]) -
   from = (F64(edge.from.x) / 1000.0 + meters * x, F64(edge.from.y) / 1000.0 + meters * y)
   distance = hits(from, (y, -x), target).filter(hit => hit > 0.0).min() else return false
   0.1 < distance <= 30.002 and rings.all(ring => {
-    ahead = hits(from, (y, -x), ring).filter(hit => hit > 0.0015)
-    ahead.size % 2 == 0 and ahead.all(hit => hit >= distance - 0.0015)
+    ahead = hits(from, (y, -x), ring).filter(hit => hit >= 0.001)
+    ahead.size % 2 == 0 and ahead.all(hit => hit > distance - 0.001)
   })
 }
 

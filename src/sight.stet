@@ -7,8 +7,9 @@ import ./spans { Span, is_covered }
 // Depths are kept in this fraction of a micrometer, so that a slope is a whole number.
 const fine = 1 << 50
 
-// Rounding can move two copies of one line this many micrometers apart. Neither hides the other.
-const blur = 1500
+// Rounding moves two copies of a slanted line apart. Neither hides the other unless it's this many
+// micrometers in front, which is one step of the grid.
+const blur = 1000
 
 // How an edge looks from ours. It's abreast of this span, `start` out from the span's beginning,
 // and `slope` farther with each micrometer.
@@ -126,7 +127,7 @@ pub fn Profile.part_in_range(self, reach: Int) -> Span {
 // Whether a line straight out from this far along our edge meets the other before the target.
 pub spec fn hides(other: Profile, target: Profile, at: Int) -> Bool {
   other.span.from <= at < other.span.to
-    and blur * fine < other.exact_depth(at) < target.exact_depth(at) - blur * fine
+    and blur * fine <= other.exact_depth(at) <= target.exact_depth(at) - blur * fine
 }
 
 // It's empty, but in the right place, for an edge that's seen end on.
@@ -138,8 +139,8 @@ fn shadow(other: Profile, target: Profile, span: Span) -> Span {
   both = Span { from: max(span.from, other.span.from), to: min(span.to, other.span.to) }
   if both.from >= both.to { return Span { from: both.to, to: both.to } }
 
-  ahead = part_beyond(both, other, Profile.level(both, blur), 0)
-  part_beyond(ahead, target, Profile { ..other, start: other.start + i128(blur) * fine }, 0)
+  ahead = part_beyond(both, other, Profile.level(both, blur), -1)
+  part_beyond(ahead, target, Profile { ..other, start: other.start + i128(blur) * fine }, -1)
 }
 
 // The parts of the span from which no other edge hides this one. No edge runs through the ground

@@ -30,7 +30,7 @@ test "depth is measured at right angles, on any slant" {
 }
 
 test "only an edge that's between hides another" {
-  others = ["10,-5 30,-9", "0,0 100,0", "0,3 100,3", "0,-9.999 100,-9.999", "0,-11 100,-11"]
+  others = ["10,-5 30,-9", "0,0 100,0", "0,3 100,3", "-50,-9.999 150,-10", "0,-11 100,-11"]
   parts = seen("0,-10 100,-10").parts_in_view(meters(0, 100), others.map(ends => seen(ends)))
   expect parts == [meters(0, 10), meters(30, 100)]
 }
