@@ -3,6 +3,7 @@
 Reads a county's parcel outlines in GML, and shows which applicant farms would join or enlarge blocks
 of protected land. Each application gets a sheet with its area, its protected frontage, the block
 that it would create, and a score: the percentage of its boundary that borders protected land.
+Land across a road can count too.
 
 ## Running it
 Building needs Python 3.11 or later and a C compiler. Keep the whole `out` folder together.
@@ -60,6 +61,10 @@ parcels with 200 corners each took 30 seconds and 1.2 GB. A tolerance that's far
 edges is slow: one border of 200 m in 1 cm edges took 19 seconds and 300 MB at `--tolerance 1000`,
 and under a second at 20.
 
+With `--road-width`, the whole map is kept in memory. The 40,000 parcels then take about three seconds,
+or up to ten if they're small lots at a width of 150 m, or have 40 corners each. A million took about
+two minutes and 1.8 GB.
+
 ## What's proved
 The proofs begin with the features and the roll as they've been read, and end with the sheets'
 figures before they're printed. They're about outlines as they are on the grid, and say nothing of a
@@ -76,19 +81,27 @@ run that crashes. Most are in one place, as the claims of `Review.of` in src/rev
 - **Holes.** The area on a sheet is that of its parcels' outer rings less every hole's, by the
   shoelace formula, whichever way the rings run. Checking that holes lie inside their land and apart,
   and that pieces don't overlap, is only tested.
-- **Corners.** Two pieces of land are neighbors exactly when the lines that their edges share have an
-  unbroken run that reaches five tolerances along one of the map's axes. They never are if all the
+- **Corners.** Two pieces of land share a border exactly when the lines that their edges share have an
+  unbroken run that reaches five tolerances along one of the map's axes. They never do if all the
   points that are within the tolerance of both lie in one spot that's smaller than that. That leaves
-  out a sharp wedge between them, which can count as a border (see above). A sheet lists every
-  protected neighbor, and no other. Deciding whether a point is within the tolerance of an edge is
-  only tested.
+  out a sharp wedge between them, which can count as a border (see above). Deciding whether a
+  point is within the tolerance of an edge is only tested.
 - **Whole borders.** No two edges that share a line are passed over. A border's length is all of the
   outline that's beside such lines, with no part counted twice, on whichever side has less. Where two
   facing edges lie exactly along each other, the whole of that is counted, wherever their corners
   are. That it's also so across rounding or a gap within the tolerance is only tested, and so is
   which way an edge faces.
+- **Across a road.** No part of an edge is found to face another edge that's 10 cm away or less, that's
+  farther than the width plus the tolerance, or that's behind one of the edges that were found near
+  them. Nor does a part that's on a border with a piece face that piece too. Pieces are neighbors
+  across a road only if each side that's found is as long as the width, to the millimeter, and they
+  share a border or aren't found to touch. The rest of this is only tested: working out where one edge
+  is from another, finding the edges that are near, noticing a parcel that covers the whole road,
+  finding that pieces touch, adding up a side, and that no outline which does face is missed.
 - **Either side.** Whichever of two pieces of land is taken first, they have a border of the same
-  length, or none. Adding up the pieces' borders for a neighbor's row on a sheet is only tested.
+  length, or none, and the same goes for a road between them.
+- **Neighbors** are pieces that share a border or are across a road. A sheet lists every protected
+  neighbor, and no other. Which kind of row it has, and adding up the row's length, are only tested.
 - **Blocks.** Two pieces of protected land are in one block exactly when a chain of neighbors connects
   them. Each piece of a farm is in just one of its new blocks, which has exactly the farm's land and
   the protected land that such a chain connects to it. No other applicant is part of a chain. Every
@@ -99,13 +112,16 @@ run that crashes. Most are in one place, as the claims of `Review.of` in src/rev
   and taking each edge once, are only tested.
 
 ## What's only tested
-The rest is only tested: reading GML (in Python, in a sandbox) and the roll, rounding, an edge's length
-and the distance along it, overlaps and gaps, the list of a block's parcels, ranking, the report's
-text and the exit code.
+The rest is only tested: reading GML (in Python, in a sandbox) and the roll, which parcels are roads or
+in the way, rounding, an edge's length and the distance along it, overlaps and gaps, the list of a
+block's parcels, ranking, the report's text and the exit code.
 
 - Whole reviews are compared with a model that counts tiles, on generated counties with holes, several
   pieces, slanted lines, corners in the middle of a neighbor's edge, and outlines that cross
   themselves (src/sheets.tests).
+- Whole reviews with roads are compared with a model that walks over cells, on generated towns with
+  overlaps, roads and parcels off the roll (src/lanes.tests). Facing is compared with single lines of
+  sight, between triangles at any angle and past faulty outlines (src/roads.tests).
 - Borders are compared with known lengths at any tolerance, with edges from a millimeter long, at
   many slopes, across gaps and after rounding (src/borders.tests).
 - Overlaps are compared with known answers for triangles, squares and sharp slices of a pie

@@ -40,6 +40,7 @@ pub fn Adjacency.reach(self) -> Int {
 pub proof fn Adjacency.joins_either_way(self, a: Tract, b: Tract) {
   claim @joins(a, b) == @joins(b, a)
 
+  // A border is the same from either side, and so is a road.
   borders.neighbors_from_either_side(a, b, @tolerance)
   if @roads is some(found) { roads.across_from_either_side(found, a, b, @tolerance) }
 }
