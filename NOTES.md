@@ -56,7 +56,7 @@ These apply only with `--road-width W`.
   shared border faces nothing.
 - Two pieces are neighbors across a road when each faces the other along at least W in all, unless
   they touch or overlap without sharing a border. That length is compared to the nearest millimeter,
-  with W rounded down to one.
+  with W rounded down to one. It's measured on the grid, so on a slant just W may fall short.
 - Such neighbors connect blocks as a shared border does. Outline that faces a protected one is
   frontage, and outline that faces one in the same farm is left out of its boundary.
 - A sheet has a separate row for a neighbor across a road. For each two pieces, its length is the

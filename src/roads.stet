@@ -24,7 +24,7 @@ fn Roads.reach(self, tolerance: Tolerance) -> Int { @width + 1000 * tolerance }
 // The same in whole millimeters, for searching the grid.
 pub fn Roads.margin(self, tolerance: Tolerance) -> Int { @reach(tolerance).ceil_div(1000) }
 
-// A length of just the width counts, though the grid may have taken up to a millimeter off it.
+// Lengths are compared to the millimeter, since a width in feet isn't a whole number of them.
 fn Roads.is_enough(self, length: Micrometers) -> Bool { length >= @width / 1000 * 1000 - 500 }
 
 // The parcels' edges that may be between this part of our edge and the target.

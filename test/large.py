@@ -111,7 +111,7 @@ def many_holes(size):
 width = int(sys.argv[1]) if len(sys.argv) > 1 else 200
 brick_county(width)
 brick_county(width, 20, "--road-width", "20")
-brick_county(width, 20, "--road-width", "99")  # Any wider, and 100 m wouldn't be enough to face along.
+brick_county(width, 20, "--road-width", "99")  # Parcels face each other along 100 m.
 long_road(100_000)
 long_border(100_000, 2)
 long_border(100_000, 300)  # Now every edge is shorter than five tolerances.
