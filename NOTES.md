@@ -1,12 +1,10 @@
 # Notes
 
 ## Open questions
-1. **Is a polygon that isn't a parcel in the way?** The map doesn't say which features are parcels, so
-   every one with a polygon is, even if it has no id. A township's outline in the same file would
-   cover its roads, and nothing would count across them. Listing it as a `road` clears it.
-2. **Does one piece's corner rule out a parcel's other pieces?** No. The rule about corners is applied
-   to each two pieces, as it is for borders. So a parcel with one piece at a farm's corner and another
-   across the road from it is that farm's neighbor.
+1. **Should a house lot's rim be left out where it's protected frontage,** as around a protected
+   cemetery? It isn't: that part stays in both the boundary and the frontage, and only the rest of the
+   rim is left out. A shared border has to count in full (rule 2). Taking it off the boundary alone
+   could give a score over 100, and taking it off both could lower the score.
 
 ## Rules that must always hold
 1. Parcels that touch only at a corner are never neighbors, whatever wedge of open ground lies between
@@ -22,6 +20,11 @@
    the width allows.
 9. Being neighbors across a road, and the length of it, are the same from either side.
 10. A road is never part of any area.
+11. Without `--house-lot`, no hole is a house lot. With it, a hole that's larger counts as it does
+    without.
+12. A sheet's boundary and the rims left out add up to its boundary without `--house-lot`, apart from
+    rounding.
+13. `--house-lot` never lowers a farm's score.
 
 ## Other rules
 ### Scores and borders
@@ -36,7 +39,8 @@
 - If a border's two sides aren't drawn quite alike, its length is the shorter side's. But frontage is
   measured on the farm's side, like the boundary that it's a share of. At `--tolerance 1000`, a side
   that zigzags by 0.9 m along a straight border of 100 m has 134.54 m of frontage.
-- A farm's boundary includes the rims of its holes, and leaves out the lines between its own parcels.
+- A farm's boundary includes the rims of its holes, other than house lots, and leaves out the lines
+  between its own parcels.
 - If two parcels of one farm overlap, the application is sent back. Any other overlap on the roll is
   still scored, with a warning. It doesn't make two parcels neighbors, and counts twice in a block
   that has both.
@@ -51,13 +55,16 @@
 These apply only with `--road-width W`.
 - Open ground is ground in no parcel on the map, other than those with the status `road`. Where a road
   overlaps another parcel, that parcel is still in the way.
+- Every feature with a polygon is taken for a parcel, and is in the way, even if it has no id.
 - A point on a piece's outline faces another piece if a line straight out from it reaches that piece
   over open ground alone, after more than 10 cm and at most W plus the tolerance. Outline that's on a
   shared border faces nothing.
 - Two pieces are neighbors across a road when each faces the other along at least W in all, unless
   they touch or overlap without sharing a border. That length is compared to the nearest millimeter,
   with W rounded down to one. It's measured on the grid, so on a slant just W may fall short.
-- Such neighbors connect blocks as a shared border does. Outline that faces a protected one is
+- The rule about corners applies to each two pieces, as it does for borders. So a parcel with one piece
+  at a farm's corner and another across the road from it is that farm's neighbor.
+- Neighbors across a road connect blocks as a shared border does. Outline that faces a protected one is
   frontage, and outline that faces one in the same farm is left out of its boundary.
 - A sheet has a separate row for a neighbor across a road. For each two pieces, its length is the
   shorter of the two sides that face. If lengths are printed alike, a shared border goes before a road.
@@ -68,6 +75,19 @@ These apply only with `--road-width W`.
   its outer rings go around, less the holes that can be read.
 - A gap's warning is measured along the axes, and facing at right angles. So on a slant, a gap of 10
   to 14 cm may both get the warning and count as a road.
+
+### House lots
+These apply only with `--house-lot AREA`.
+- A house lot is a hole in one piece of an applicant's parcel whose area, rounded as the report rounds
+  areas, is at most AREA. Each hole is judged by itself, and by all that its ring goes around, whatever
+  lies in it. A hole that touches another ring at a point is still a hole.
+- A lot that's cut from a farm's edge, or lies between two of its pieces, isn't a hole.
+- A house lot's rim is taken off the boundary, and the score and the ranking come from what remains.
+  The parts of it that are protected frontage stay, whether they're on a border or across a road.
+- The row `House lot rims` has all that was taken off, without the outline that was already left out.
+  There's no row if nothing was.
+- The outline of a farm's own piece that lies in a house lot isn't the lot's rim, and still counts.
+- AREA is written in digits, with at most three after the point. So `2.0000` and `1e1` are refused.
 
 ### The roll and the map
 - Only the protected and applicant parcels on the roll are checked. Ids match exactly, apart from
