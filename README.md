@@ -45,6 +45,10 @@ Open ground is ground in no parcel on the map, so **a stream, or a parcel that's
 like a road.** Every parcel is in the way, on the roll or not, and a faulty one as far as it can be
 read. If the county draws its roads as parcels, give them the status `road`.
 
+Every polygon on the map is in the way, even one that isn't a parcel or has no id. So **a township's
+outline in the same file hides all of its roads,** with no warning. Take it out of the file, or list
+it as a `road`.
+
 It exits with 0 if all is well, 1 if the report has a correction or a warning in it, 2 if the input
 can't be used, and 3 if the report couldn't be written (or 141 if that's for a closed pipe).
 

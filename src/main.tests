@@ -437,3 +437,18 @@ test "a faulty parcel off the roll is in the way unreported, unless it's a road"
     expect run.exit_code == 0 and run.stdout.contains("{frontage} m with 1 in B1, across a road")
   })
 }
+
+test "a township's outline hides its roads, unless it's listed as a road" with scenarios {
+  parcels = [
+    "1 0 0 90 0 90 90 0 90 0 0",
+    "2 99 0 190 0 190 90 99 90 99 0",
+    "township -500 -500 500 -500 500 500 -500 500 -500 -500",
+  ]
+  (road, effect) = each(("", "stands alone"), ("township,road\n", "enlarges B1"))
+  with_tool(() => {
+    write_file("map", map_of(parcels))
+    write_file("roll", "parcel,status\n1,protected\n2,applicant\n{road}")
+    run = run_command("map roll --units meters --road-width 20")
+    expect run.exit_code == 0 and run.stdout.contains(effect)
+  })
+}

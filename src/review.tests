@@ -222,3 +222,9 @@ test "a faulty protected parcel is in the way, and is no neighbor" {
   review = review_with_roads(parcels, "1,applicant,\n2,protected,\n3,protected,\n")
   expect review.sheets[0].neighbors.is_empty() and review.left_out.size == 1
 }
+
+test "one piece at a farm's corner doesn't rule out another that's across the road" {
+  parcels = [("1", field), ("2", "-10,-10 0,-10 0,0 -10,0"), ("2", across)]
+  sheet = review_with_roads(parcels, "1,applicant,\n2,protected,\n").sheets[0]
+  expect sheet.neighbors.map(row => (row.parcel, row.is_across_road)) == [("2", true)]
+}
