@@ -1,11 +1,15 @@
 // Writes measurements in the map's own units. Nothing is rounded to those until here.
 import ./grid { Micrometers, Point, TwiceArea, Unit }
 
-// Writes numerator / denominator, which isn't negative.
-fn fixed(numerator: i128, denominator: i128, places: Int) -> Text {
+// The nearest whole number to numerator / denominator, which isn't negative.
+fn nearest(numerator: i128, denominator: i128) -> i128 {
+  (2 * numerator + denominator) / (2 * denominator)
+}
+
+// Writes a count of hundredths if there are two places, or of thousandths if there are three.
+fn fixed(parts: i128, places: Int) -> Text {
   scale = Int(10).pow(places)
-  rounded = numerator.mul_div(scale, denominator, :half_up) else panic("a figure on the grid fits")
-  "{Int(rounded / scale).with_commas()}.{Int(rounded % scale).zero_pad(places)}"
+  "{Int(parts / scale).with_commas()}.{Int(parts % scale).zero_pad(places)}"
 }
 
 table names(unit: Unit) -> (Str, Str) {
@@ -20,12 +24,18 @@ table squares_in_area_unit(unit: Unit) -> Int {
 }
 
 pub fn length(micrometers: Micrometers, unit: Unit) -> Text {
-  "{fixed(micrometers * unit.count, 1000 * unit.millimeters, 2)} {names(unit).0}"
+  hundredths = nearest(100 * micrometers * unit.count, 1000 * unit.millimeters)
+  "{fixed(hundredths, 2)} {names(unit).0}"
+}
+
+// An area as the report rounds it, in thousandths of a hectare or an acre.
+pub fn rounded_area(twice: TwiceArea, unit: Unit) -> i128 {
+  divisor = i128(unit.millimeters) * unit.millimeters * 2 * squares_in_area_unit(unit)
+  nearest(1000 * twice * unit.count * unit.count, divisor)
 }
 
 pub fn area(twice: TwiceArea, unit: Unit) -> Text {
-  divisor = i128(unit.millimeters) * unit.millimeters * 2 * squares_in_area_unit(unit)
-  "{fixed(twice * unit.count * unit.count, divisor, 3)} {names(unit).1}"
+  "{fixed(rounded_area(twice, unit), 3)} {names(unit).1}"
 }
 
 // A position as it would be written in the map's file.
