@@ -6,7 +6,7 @@ import ./tracts { Tract }
 // In the report's hectares or acres.
 pub data LotArea { amount: Amount }
 type Amount = Thousandths where 0.001 <= it <= 100
-type Thousandths = Decimal(3)
+pub type Thousandths = Decimal(3)
 
 LotArea is Shown {
   fn text(self) -> Text { "{@amount}" }

@@ -117,7 +117,7 @@ pub fn Mosaic.rings(self, patch: [Int]) -> List<List<Spot>> {
   rings.sorted_by(ring => -signed_area(ring))
 }
 
-fn signed_area(ring: [Spot]) -> Int {
+pub fn signed_area(ring: [Spot]) -> Int {
   List.filled_by(ring.size, i => turn(ring[0], ring[i], ring[(i + 1) % ring.size])).sum()
 }
 

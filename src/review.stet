@@ -7,6 +7,7 @@ import ./county { Correction, County, plots_have_the_drawn_area }
 import ./frontage { Frontage }
 import ./grid { Micrometers, TwiceArea }
 import ./groups
+import ./house_lots { HouseLots }
 import ./land { Land, Mismatch }
 import ./roads { Roads }
 import ./roll { Application, Roll }
@@ -163,7 +164,13 @@ spec fn Sheet.lists_its_neighbors(self, preserve: Preserve) -> Bool {
     }
 }
 
-fn assess(application: Application, farm: Land, preserve: Preserve, applicants: Land) -> Sheet {
+fn assess(
+  application: Application,
+  farm: Land,
+  preserve: Preserve,
+  applicants: Land,
+  lots: HouseLots?,
+) -> Sheet {
   claim result.application == application and identical(result.farm, farm)
   claim result.area == farm.plots.sum(plot => plot.tract.net_area())
   claim result.lists_its_neighbors(preserve) and are_blocks_of(result.blocks, farm, preserve)
@@ -187,7 +194,7 @@ fn assess(application: Application, farm: Land, preserve: Preserve, applicants: 
   Sheet {
     application,
     area: farm.area(),
-    frontage: Frontage.of(farm, inner, outer),
+    frontage: Frontage.of(farm, inner, outer, lots),
     neighbors: neighbors_of(preserve, outer),
     blocks: accepted.blocks_with(farm, preserve, inner, outer),
     mismatches: mismatches_of(farm, preserve.land, adjacency.tolerance)
@@ -205,6 +212,7 @@ pub fn Review.of(
   roll: Roll,
   tolerance: Tolerance,
   take roads: Roads? = none,
+  lots: HouseLots? = none,
 ) -> Review {
   // No application is dropped or repeated.
   claim result.sheets.size + result.sent_back.size == roll.applications.size
@@ -259,7 +267,7 @@ pub fn Review.of(
     }
 
     proof plots_have_the_drawn_area(county, application.parcels, farm.plots)
-    sheets.push(assess(application, farm, preserve, applicants))
+    sheets.push(assess(application, farm, preserve, applicants, lots))
   }
 
   sheets.sort_by(

@@ -1,4 +1,5 @@
 import ./gml { Feature }
+import ./house_lots { LotArea }
 import ./obstacles { Obstacles }
 import ./shapes { feature, polygon }
 
@@ -185,10 +186,10 @@ test "a farm is sent back or warned for each overlap with a parcel on the roll" 
 }
 
 // Each parcel has an id and an outline. A road is up to 5 m wide.
-fn review_with_roads(parcels: [(Str, Str)], rows: Str) -> Review {
+fn review_with_roads(parcels: [(Str, Str)], rows: Str, lots: HouseLots? = none) -> Review {
   county = County(parcels.map(((id, outline)) => feature(id, outline)), :meters)
   obstacles = Obstacles(parcels.map(((_, outline)) => polygon(outline)), :meters)
-  Review.of(county, Roll.read("parcel,status,farm\n{rows}"), 2, Roads(5, :meters, obstacles))
+  Review.of(county, Roll.read("parcel,status,farm\n{rows}"), 2, Roads(5, :meters, obstacles), lots)
 }
 
 const across = "14,0 24,0 24,10 14,10"
@@ -227,4 +228,14 @@ test "one piece at a farm's corner doesn't rule out another that's across the ro
   parcels = [("1", field), ("2", "-10,-10 0,-10 0,0 -10,0"), ("2", across)]
   sheet = review_with_roads(parcels, "1,applicant,\n2,protected,\n").sheets[0]
   expect sheet.neighbors.map(row => (row.parcel, row.is_across_road)) == [("2", true)]
+}
+
+test "a house lot's rim that faces land across a road counts as it does on a border" {
+  // Only 8 m of each side of the lot faces the island.
+  parcels = [("1", "0,0 30,0 30,30 0,30 / 5,5 15,5 15,15 5,15"), ("2", "6,6 14,6 14,14 6,14")]
+  lots = HouseLots { largest: LotArea { amount: 0.01 }, unit: :meters }
+  (island, boundary, protected) = each(("2,protected,\n", 152, 32), ("2,applicant,Oak\n", 120, 0))
+  frontage = review_with_roads(parcels, "1,applicant,Oak\n{island}", lots).sheets[0].frontage
+  expect frontage.boundary == boundary * meter and frontage.protected == protected * meter
+  expect frontage.lot_rims == 8 * meter
 }

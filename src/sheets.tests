@@ -5,7 +5,8 @@ import ./borders
 import ./county { County }
 import ./edges { Edge }
 import ./gml { Feature }
-import ./mosaic { Mosaic, Side, parcel_count }
+import ./house_lots { HouseLots, LotArea }
+import ./mosaic { Mosaic, Side, Spot, parcel_count }
 import ./review { Review, Sheet }
 import ./roll { Application, Roll }
 
@@ -14,11 +15,11 @@ const protected_parcels: List<Int> = [0, 1, 2, 3]
 const farms: List<(Text, List<Int>)> = [("Ash", [4]), ("Elm", [5]), ("Oak", [6, 7])]
 
 // `unsound` has the parcels that cross themselves or aren't on the map.
-data Case { mosaic: Mosaic, unsound: List<Int>, review: Review }
+data Case { mosaic: Mosaic, unsound: List<Int>, largest_lot: LotArea?, review: Review }
 
 fn ids(parcels: [Int]) -> List<Text> { parcels.map(parcel => "{parcel}") }
 
-fn draw(seed: u32, tolerance: borders.Tolerance) -> Case {
+fn draw(seed: u32, tolerance: borders.Tolerance, largest_lot: LotArea? = none) -> Case {
   var rng = random.new(seed), features = List<Feature>(), unsound = List<Int>()
   drawn = Mosaic.random(edit rng)
   for parcel in 0..parcel_count {
@@ -34,7 +35,9 @@ fn draw(seed: u32, tolerance: borders.Tolerance) -> Case {
     applications: farms.map(((farm, parcels)) => Application { farm, parcels: ids(parcels) }),
   }
 
-  Case { mosaic: drawn, unsound, review: Review.of(County(features, :meters), board, tolerance) }
+  lots = largest_lot.map(largest => HouseLots { largest, unit: :meters })
+  review = Review.of(County(features, :meters), board, tolerance, lots: lots)
+  Case { mosaic: drawn, unsound, largest_lot, review }
 }
 
 fn Case.protected(self) -> List<Int> {
@@ -64,6 +67,27 @@ fn Case.is_length_of(self, micrometers: i128, sides: [Side]) -> Bool {
 
 fn Case.sides_facing(self, sides: [Side], tiles: [Int]) -> List<Side> {
   sides.filter(side => @mosaic.beyond(side) is some(next) and tiles.has(next))
+}
+
+// The holes in each piece of each of these parcels.
+fn Case.holes(self, parcels: [Int]) -> List<List<Spot>> {
+  parcels
+    .flat_map(parcel => @mosaic.patches([parcel]))
+    .flat_map(piece => copy @mosaic.rings(piece)[1..])
+}
+
+// A thousandth of a hectare is ten million square millimeters, and half of one rounds up.
+fn Case.is_house_lot(self, hole: [Spot]) -> Bool {
+  tile_count = mosaic.signed_area(hole).abs() / 2
+  @largest_lot is some(largest)
+    and tile_count * @area([0]) / 2 < 10_000_000 * largest.amount.units + 5_000_000
+}
+
+// The sides of tiles that are around these parcels' house lots.
+fn Case.lot_rims(self, parcels: [Int]) -> List<Side> {
+  @holes(parcels).filter(hole => @is_house_lot(hole)).flat_map(hole => {
+    List.filled_by(hole.size, i => Side { from: hole[i], to: hole[(i + 1) % hole.size] })
+  })
 }
 
 // The tile that's on the left as the edge sets out.
@@ -102,8 +126,11 @@ fn check_sheet(case: Case, sheet: Sheet, parcels: [Int], today: [List<Int>]) {
   tiles = case.mosaic.patches(parcels).join([])
   rim = case.mosaic.rim(tiles)
   expect sheet.area == case.area(tiles)
-  expect case.is_length_of(sheet.frontage.boundary, rim)
-  expect case.is_length_of(sheet.frontage.protected, case.sides_facing(rim, today.join([])))
+  fronted = case.sides_facing(rim, today.join([]))
+  left_out = case.lot_rims(parcels).filter(side => rim.has(side) and not fronted.has(side))
+  expect case.is_length_of(sheet.frontage.boundary, rim.filter(side => not left_out.has(side)))
+  expect case.is_length_of(sheet.frontage.lot_rims, left_out)
+  expect case.is_length_of(sheet.frontage.protected, fronted)
   expect sheet.mismatches.is_empty()
 
   var neighbor_count = 0
@@ -182,4 +209,50 @@ test "the mosaics have every kind of farm" {
     "a hole", "crosses itself", "joins blocks", "not on the map", "several blocks",
     "several pieces", "stands alone",
   ]
+}
+
+test "with house lots, every sheet agrees with a count of tiles" (
+  seed: u32,
+  tolerance: borders.Tolerance,
+  largest_lot: LotArea,
+) {
+  check(draw(seed, tolerance, largest_lot))
+}
+
+// Returns the kinds of hole that the case's scored farms have.
+fn kinds_of_hole(case: Case) -> List<Text> {
+  var seen = List<Text>()
+  for (_, parcels) in farms {
+    if parcels.any(parcel => case.unsound.has(parcel)) { continue }
+    if case.holes(parcels).any(hole => not case.is_house_lot(hole)) { seen.push("too large") }
+    for tile in case.lot_rims(parcels).filter_map(side => case.mosaic.beyond(side)) {
+      inside = case.parcel_of(tile)
+      if parcels.has(inside) {
+        seen.push("the farm's own")
+      } else {
+        seen.push(if case.protected().has(inside) { "protected" } else { "left out" })
+      }
+    }
+  }
+
+  seen
+}
+
+test "the mosaics have every kind of house lot, and none lowers a score" {
+  var seen = Set<Text>()
+  for seed in 0..1000 {
+    case = draw(u32(seed), borders.default_tolerance, LotArea { amount: 10 })
+    kinds = kinds_of_hole(case)
+    if kinds.is_empty() { continue }
+    seen.extend(kinds)
+    check(case)
+    for before in draw(u32(seed), borders.default_tolerance).review.sheets {
+      sheet = case.review.sheets.first_where(each => each.application == before.application)
+        else panic("the same farms are scored")
+      expect sheet.frontage.boundary + sheet.frontage.lot_rims == before.frontage.boundary
+      expect sheet.frontage.score() >= before.frontage.score()
+    }
+  }
+
+  expect seen.keys().sorted() == ["left out", "protected", "the farm's own", "too large"]
 }

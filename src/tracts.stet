@@ -117,6 +117,14 @@ spec fn turned_ring(rings: [Ring], position: Int) -> List<Edge> {
   ring.edges.map(edge => turned(edge, at, ring))
 }
 
+// The edges of the ring at this position, with the land on their left.
+pub fn Tract.ring_edges(self, position: Size) -> List<Edge> {
+  claim result == turned_ring(@rings, position)
+
+  ring = @rings[position]
+  ring.edges.map(edge => turned(edge, position, ring))
+}
+
 pub fn Tract.bounds(self) -> Bounds {
   claim every edge in @outline() { covers(result, edge.bounds()) }
 
