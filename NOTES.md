@@ -85,7 +85,7 @@ These apply only with `--house-lot AREA`.
 - A house lot's rim is taken off the boundary, and the score and the ranking come from what remains.
   The parts of it that are protected frontage stay, whether they're on a border or across a road.
 - The row `House lot rims` has all that was taken off, without the outline that was already left out.
-  There's no row if nothing was.
+  There's no row if that would be printed as 0.00.
 - The outline of a farm's own piece that lies in a house lot isn't the lot's rim, and still counts.
 - AREA is written in digits, with at most three after the point. So `2.0000` and `1e1` are refused.
 

@@ -34,6 +34,13 @@ application, and that column is optional. A road is never checked or reported, e
 | `--id-field NAME` | The property or attribute that has a parcel's id. The default is its `gml:id`, or else its `fid`. |
 | `--tolerance MM` | How far a corner may be from a line and still be on it. The default is 2. Use 20 for a map that's only given to the centimeter. A contact that reaches less than five times this, both east to west and north to south, is a corner. |
 | `--road-width W` | The widest road to look across, as a whole number from 1 to 150 in the map's units. Without it, only a shared border counts. |
+| `--house-lot AREA` | The largest hole to treat as a house lot, in the report's hectares or acres. It's from 0.001 to 100, with at most three decimal places. Without it, every hole's rim is boundary. |
+
+**House lots.** With `--house-lot`, a hole in one piece of an applicant's parcel is a house lot if its
+area, rounded as the report rounds areas, is at most AREA. Its rim is taken off the boundary, so it
+doesn't count against the score, and the sheet has a row such as `House lot rims  1,188.00 ft left out`.
+Any part of the rim that's protected frontage still counts as both boundary and frontage. A lot that's
+cut from a farm's edge, or lies between two of its pieces, isn't a hole.
 
 **Roads.** With `--road-width`, a point on an outline faces the land that's straight out from it over
 open ground, more than 10 cm away and at most W plus the tolerance. Two pieces are neighbors across a

@@ -8,6 +8,7 @@ import ./borders { Tolerance }
 import ./county { County }
 import ./gml { Contents }
 import ./grid { Unit }
+import ./house_lots { HouseLots, LotArea }
 import ./obstacles { Obstacles }
 import ./report
 import ./review { Review }
@@ -23,6 +24,7 @@ data Options {
   id_field: Text?,  // the property that has a parcel's id, if that isn't its gml:id or fid
   tolerance: Tolerance = borders.default_tolerance,  // how far a corner may be from a line it's on
   road_width: RoadWidth?,  // the widest road to look across, in the map's units
+  house_lot: LotArea?,  // the largest hole to treat as a house lot, in hectares or acres
 }
 
 Options is cli.Cli {
@@ -31,7 +33,8 @@ Options is cli.Cli {
   units as "--units",
   id_field as "--id-field NAME",
   tolerance as "--tolerance MM",
-  road_width as "--road-width W"
+  road_width as "--road-width W",
+  house_lot as "--house-lot AREA"
 }
 
 // Nothing can be reported, and the message says why.
@@ -88,7 +91,8 @@ fn read_map(options: Options, board: Roll) -> (County, Roads?) {
 fn read_review(options: Options) -> Review {
   board = read_roll(options.roll)
   (drawn, roads) = read_map(options, board)
-  Review.of(drawn, board, options.tolerance, roads)
+  lots = options.house_lot.map(largest => HouseLots { largest, unit: options.units })
+  Review.of(drawn, board, options.tolerance, roads, lots)
 }
 
 fn report_error(exit_code: u8, message: Str) -> u8 {

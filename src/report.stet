@@ -113,9 +113,13 @@ fn scored_sheet(sheet: Sheet, review: Review, unit: Unit) -> Text {
     ["Parcels", sheet.application.parcels.join(", ")],
     ["Area", figures.area(sheet.area, unit)],
     ["Boundary", figures.length(sheet.frontage.boundary, unit)],
-    ["Protected frontage", figures.length(sheet.frontage.protected, unit)],
   ]
 
+  // A parcel that fills a lot to within the tolerance may leave a millimeter of its rim over.
+  rims = figures.length(sheet.frontage.lot_rims, unit)
+  if rims != figures.length(0, unit) { rows.push(["House lot rims", "{rims} left out"]) }
+
+  rows.push(["Protected frontage", figures.length(sheet.frontage.protected, unit)])
   for neighbor in borders_first(sheet.neighbors, unit) {
     border = figures.length(neighbor.border, unit)
     way = if neighbor.is_across_road { ", across a road" } else { "" }

@@ -1,5 +1,6 @@
 import ./county { County }
 import ./gml { Feature }
+import ./house_lots { HouseLots, LotArea }
 import ./obstacles { Obstacles }
 import ./roads { Roads }
 import ./roll { Roll }
@@ -97,4 +98,18 @@ test "rows are longest first, and in a tie a shared border goes before a road" {
                         50.00 m with 2 in B2
                         50.00 m with 1 in B1, across a road
     """)
+}
+
+test "there's no row for house lots if what's left of their rims would be printed as nothing" {
+  (top, micrometers, has_row) =
+    each(("20", 0, false), ("19.999", 2000, false), ("19.99", 10_020_000, true))
+  features = [
+    feature("1", "{field} / 10,10 20,10 20,20 10,20"),
+    feature("2", "10,10 20,10 20,{top} 10,{top}"),
+  ]
+  roll = Roll.read("parcel,status,farm\n1,applicant,Oak\n2,applicant,Oak\n")
+  lots = HouseLots { largest: LotArea { amount: 1 }, unit: :meters }
+  review = Review.of(County(copy features, :meters), roll, 2, lots: lots)
+  expect review.sheets[0].frontage.lot_rims == micrometers
+  expect write(review, :meters).contains("House lot rims") == has_row
 }
