@@ -22,8 +22,8 @@ def box(left, bottom, width, height):
     return [(left, bottom), (left + width, bottom), (left + width, bottom + height), (left, bottom + height)]
 
 
-def run(title, parcels, *options):
-    """Takes (id, status, rings) for each parcel. Returns each farm's area, frontage and block."""
+def report_of(title, parcels, *options):
+    """Takes (id, status, rings) for each parcel."""
     with open("map.gml", "w") as gml, open("roll.csv", "w") as roll:
         gml.write('<FeatureCollection xmlns="http://www.opengis.net/gml">\n')
         roll.write("parcel,status\n")
@@ -38,6 +38,12 @@ def run(title, parcels, *options):
     command = [os.environ["PROGRAM"], "map.gml", "roll.csv", "--units", "meters", *options]
     report = subprocess.run(command, check=True, stdout=subprocess.PIPE, text=True, timeout=300).stdout
     print(f"{title}: {os.path.getsize('map.gml') >> 20} MB in {time.monotonic() - start:.1f} s")
+    return report
+
+
+def run(title, parcels, *options):
+    """Returns each farm's area, frontage and block."""
+    report = report_of(title, parcels, *options)
     rows = re.findall(r"^(\S+) +[\d.]+ +(\S+) ha +(\S+) m +(\S+) ha ", report, re.MULTILINE)
     return {name: [float(figure.replace(",", "")) for figure in figures] for name, *figures in rows}
 
@@ -108,6 +114,23 @@ def many_holes(size):
     check("farm", sheets["farm"], expected, 80 * size + 40 * len(holes), 80 * size)
 
 
+def many_house_lots(size):
+    """A farm whose holes are in turn a house lot, a protected one, and too large to be one."""
+    holes = [box(20 * (n % size) + 5, 20 * (n // size) + 5, 10, [10, 10, 11][n % 3]) for n in range(size * size)]
+    lots, protected, large = holes[0::3], holes[1::3], holes[2::3]
+    parcels = [(f"hole{n}", "protected", [hole]) for n, hole in enumerate(protected)]
+    farm = ("farm", "applicant", [box(0, 0, 20 * size, 20 * size)] + holes)
+    report = report_of("many house lots", parcels + [farm], "--house-lot", "0.01")
+    for row, wanted, edges in [
+        ("Boundary", 80 * size + 40 * len(protected) + 42 * len(large), 4 + 4 * len(protected + large)),
+        ("House lot rims", 40 * len(lots), 4 * len(lots)),
+        ("Protected frontage", 40 * len(protected), 4 * len(protected)),
+    ]:
+        # Rounding may move each end of each edge by 0.71 mm.
+        got = float(re.search(rf"^{row} +(\S+) m", report, re.MULTILINE)[1].replace(",", ""))
+        assert abs(got - wanted) <= 0.005 + 2 * edges * 0.00071, f"{row}: expected {wanted}, but got {got}"
+
+
 width = int(sys.argv[1]) if len(sys.argv) > 1 else 200
 brick_county(width)
 brick_county(width, 20, "--road-width", "20")
@@ -116,3 +139,4 @@ long_road(100_000)
 long_border(100_000, 2)
 long_border(100_000, 300)  # Now every edge is shorter than five tolerances.
 many_holes(60)
+many_house_lots(60)
