@@ -8,6 +8,7 @@ import ./house_lots { HouseLots }
 import ./land { Land }
 import ./roads { Side }
 import ./spans { Span, count_covered, covered_length }
+import ./tracts { Tract, turned_ring }
 
 // `boundary` leaves out the borders and roads between the farm's own plots. It also leaves out
 // `lot_rims`, which is the rest of its house lots' rims, other than protected frontage.
@@ -18,6 +19,7 @@ pub type Frontage {
 }
   // A farm never has more protected frontage than it has boundary.
   claim 0 <= @protected <= @boundary
+  claim @lot_rims >= 0
 
 fn Frontage.add_edge(
   edit self,
@@ -31,6 +33,8 @@ fn Frontage.add_edge(
     == old @boundary + old @lot_rims + length - count_covered(internal, length)
   claim @protected - old @protected
     == count_covered(copy internal + bordered, length) - count_covered(internal, length)
+  claim @lot_rims - old @lot_rims
+    == if is_lot_rim { length - count_covered(copy internal + bordered, length) } else { 0 }
 
   both = copy internal + bordered
   hidden = covered_length(internal, length)
@@ -51,8 +55,10 @@ fn mark_side(edit marks: Map<Edge, List<Span>>, side: Side) {
   for facing in side.facings { marks.get_or_insert(facing.edge, []).extend(facing.spans) }
 }
 
-// `inner` are the links between the farm's plots, and `outer` are their links to protected ones.
-pub fn Frontage.of(farm: Land, inner: [Link], outer: [Link], lots: HouseLots?) -> Frontage {
+// The parts of a farm's edges that are beside its own land, and those beside protected land.
+data Marks { internal: Map<Edge, List<Span>>, bordered: Map<Edge, List<Span>> }
+
+fn Marks.of(inner: [Link], outer: [Link]) -> Marks {
   var internal = Map<Edge, List<Span>>(), bordered = Map<Edge, List<Span>>()
   for stretch in inner.flat_map(link => link.border?.stretches else []) {
     mark(edit internal, stretch.ours, stretch.line)
@@ -72,21 +78,80 @@ pub fn Frontage.of(farm: Land, inner: [Link], outer: [Link], lots: HouseLots?) -
     mark_side(edit bordered, crossing.ours)
   }
 
-  var frontage = Frontage { boundary: 0, protected: 0 }
-  for plot in farm.plots {
-    for position in 0..plot.tract.rings.size {
-      is_lot_rim = lots is some(small) and small.has(plot.tract, position)
-      for edge in plot.tract.ring_edges(position) {
-        frontage.add_edge(
-          Size(edge.length()),
-          internal.get(edge) else [],
-          bordered.get(edge) else [],
-          is_lot_rim,
-        )
-      }
-    }
-  }
+  Marks { internal, bordered }
+}
 
+// How much of the edge isn't beside the farm's own land.
+spec fn Marks.exposed(self, edge: Edge) -> Int {
+  edge.length() - count_covered(@internal.get(edge) else [], edge.length())
+}
+
+// How much of it isn't beside protected land either.
+spec fn Marks.unmarked(self, edge: Edge) -> Int {
+  both = (@internal.get(edge) else []) + (@bordered.get(edge) else [])
+  edge.length() - count_covered(both, edge.length())
+}
+
+// The boundary as it would be if no house lot were left out.
+spec fn Frontage.whole(self) -> Int { @boundary + @lot_rims }
+
+fn Frontage.add_ring(edit self, ring: [Edge], marks: Marks, is_lot_rim: Bool) {
+  spec unmarked = ring.sum(edge => marks.unmarked(edge))
+  claim @whole() == old @whole() + ring.sum(edge => marks.exposed(edge))
+  claim @whole() - @protected == old @whole() - old @protected + unmarked
+  claim @lot_rims == old @lot_rims + if is_lot_rim { unmarked } else { 0 }
+
+  for edge in ring {
+    (internal, bordered) = (marks.internal.get(edge) else [], marks.bordered.get(edge) else [])
+    @add_edge(Size(edge.length()), internal, bordered, is_lot_rim)
+  }
+}
+
+spec fn Marks.exposed_around(self, tract: Tract) -> Int {
+  range_list(0, tract.rings.size)
+    .sum(at => turned_ring(tract.rings, at).sum(edge => @exposed(edge)))
+}
+
+spec fn Marks.unmarked_around(self, tract: Tract) -> Int {
+  range_list(0, tract.rings.size)
+    .sum(at => turned_ring(tract.rings, at).sum(edge => @unmarked(edge)))
+}
+
+// All that's unmarked of the rims of the tract's house lots, and nothing of any other ring.
+spec fn Marks.left_out_of(self, tract: Tract, lots: HouseLots?) -> Int {
+  range_list(0, tract.rings.size).sum(at => {
+    if lots is some(small) and small.is_small_hole(tract, at) {
+      turned_ring(tract.rings, at).sum(edge => @unmarked(edge))
+    } else {
+      0
+    }
+  })
+}
+
+fn Frontage.add_tract(edit self, tract: Tract, marks: Marks, lots: HouseLots?) {
+  claim @whole() == old @whole() + marks.exposed_around(tract)
+  claim @whole() - @protected == old @whole() - old @protected + marks.unmarked_around(tract)
+  claim @lot_rims == old @lot_rims + marks.left_out_of(tract, lots)
+
+  for position in 0..tract.rings.size {
+    is_lot_rim = lots is some(small) and small.has(tract, position)
+    @add_ring(tract.ring_edges(position), marks, is_lot_rim)
+  }
+}
+
+// `inner` are the links between the farm's plots, and `outer` are their links to protected ones.
+pub fn Frontage.of(farm: Land, inner: [Link], outer: [Link], lots: HouseLots?) -> Frontage {
+  // House lots only move length from the boundary to the rims.
+  claim result.whole() == farm.plots.sum(plot => Marks.of(inner, outer).exposed_around(plot.tract))
+  claim result.whole() - result.protected
+    == farm.plots.sum(plot => Marks.of(inner, outer).unmarked_around(plot.tract))
+  claim result.lot_rims
+    == farm.plots.sum(plot => Marks.of(inner, outer).left_out_of(plot.tract, lots))
+  claim if lots is none { result.lot_rims == 0 }
+
+  marks = Marks.of(inner, outer)
+  var frontage = Frontage { boundary: 0, protected: 0 }
+  for plot in farm.plots { frontage.add_tract(plot.tract, marks, lots) }
   frontage
 }
 
@@ -102,4 +167,15 @@ pub fn Frontage.score(self) -> Score {
 
   if @protected == 0 { return 0 }
   Score.units(Int((2000 * @protected + @boundary) / (2 * @boundary)))
+}
+
+// Leaving out house lots loses no length and no frontage, and never lowers a score.
+pub proof fn house_lots_do_no_harm(farm: Land, inner: [Link], outer: [Link], lots: HouseLots) {
+  claim if Frontage.of(farm, inner, outer, none) returns before {
+    if Frontage.of(farm, inner, outer, lots) returns after {
+      after.boundary + after.lot_rims == before.boundary
+        and after.protected == before.protected
+        and after.score() >= before.score()
+    }
+  }
 }

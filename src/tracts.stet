@@ -111,7 +111,7 @@ pub spec fn Tract.outline(self) -> List<Edge> {
   range_list(0, @rings.size).flat_map(position => turned_ring(@rings, position))
 }
 
-spec fn turned_ring(rings: [Ring], position: Int) -> List<Edge> {
+pub spec fn turned_ring(rings: [Ring], position: Int) -> List<Edge> {
   at = Size.of(position) else return []
   ring = rings.get(at) else return []
   ring.edges.map(edge => turned(edge, at, ring))
