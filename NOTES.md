@@ -64,8 +64,8 @@ These apply only with `--road-width W`.
   with W rounded down to one. It's measured on the grid, so on a slant just W may fall short.
 - The rule about corners applies to each two pieces, as it does for borders. So a parcel with one piece
   at a farm's corner and another across the road from it is that farm's neighbor.
-- Neighbors across a road connect blocks as a shared border does. Outline that faces a protected one is
-  frontage, and outline that faces one in the same farm is left out of its boundary.
+- Neighbors across a road connect blocks as a shared border does. Outline that faces a protected one
+  is frontage, and outline that faces one in the same farm is left out of its boundary.
 - A sheet has a separate row for a neighbor across a road. For each two pieces, its length is the
   shorter of the two sides that face. If lengths are printed alike, a shared border goes before a road.
 - Outlines that are under 1 mm apart, as rounding leaves two copies of one line, are reached together.

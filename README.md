@@ -3,7 +3,7 @@
 Reads a county's parcel outlines in GML, and shows which applicant farms would join or enlarge blocks
 of protected land. Each application gets a sheet with its area, its protected frontage, the block
 that it would create, and a score: the percentage of its boundary that borders protected land.
-Land across a road can count too.
+Land across a road can count too, and house lots can be left out.
 
 ## Running it
 Building needs Python 3.11 or later and a C compiler. Keep the whole `out` folder together.
@@ -76,6 +76,9 @@ With `--road-width`, the whole map is kept in memory. The 40,000 parcels then ta
 or up to ten if they're small lots at a width of 150 m, or have 40 corners each. A million took about
 two minutes and 1.8 GB.
 
+`--house-lot` adds no time that could be measured. A million parcels with a hole in each took about 90
+seconds and 1.2 GB.
+
 ## What's proved
 The proofs begin with the features and the roll as they've been read, and end with the sheets'
 figures before they're printed. They're about outlines as they are on the grid, and say nothing of a
@@ -119,8 +122,14 @@ run that crashes. Most are in one place, as the claims of `Review.of` in src/rev
   block's area is the sum of its pieces', without their holes. The protected land is every protected
   parcel that isn't reported as left out.
 - **Frontage** is never more than the farm's boundary, and a part of an edge that's marked twice
-  counts once. The score is their ratio, to the nearest tenth of a percent. Marking the right parts,
-  and taking each edge once, are only tested.
+  counts once. The score is their ratio, to the nearest tenth of a percent. Marking the right parts is
+  only tested.
+- **House lots.** A ring is a house lot's rim exactly when it's a hole whose area rounds to AREA or
+  less. What's left out is all of those rims that isn't marked as frontage or as beside the farm's own
+  land, and nothing of any other ring. For the same farm and neighbors, the boundary and the rims left
+  out add up to the boundary without the option, the frontage is the same, and the score is never
+  lower. Reading AREA, passing it on to each sheet, and that the rest of a report is unchanged are only
+  tested.
 
 ## What's only tested
 The rest is only tested: reading GML (in Python, in a sandbox) and the roll, which parcels are roads or
@@ -129,7 +138,7 @@ block's parcels, ranking, the report's text and the exit code.
 
 - Whole reviews are compared with a model that counts tiles, on generated counties with holes, several
   pieces, slanted lines, corners in the middle of a neighbor's edge, and outlines that cross
-  themselves (src/sheets.tests).
+  themselves, with and without house lots (src/sheets.tests).
 - Whole reviews with roads are compared with a model that walks over cells, on generated towns with
   overlaps, roads and parcels off the roll (src/lanes.tests). Facing is compared with single lines of
   sight, between triangles at any angle and past faulty outlines (src/roads.tests).
