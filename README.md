@@ -82,16 +82,18 @@ seconds and 1.2 GB.
 ## What's proved
 The proofs begin with the features and the roll as they've been read, and end with the sheets'
 figures before they're printed. They're about outlines as they are on the grid, and say nothing of a
-run that crashes. Most are in one place, as the claims of `Review.of` in src/review.stet.
+run that crashes. Many are in one place, as the claims of `Review.of` in src/review.stet.
+
+**Finding which land is across a road is mostly only tested.** The rules about neighbors and blocks
+are proved for whatever land is found to be across one, rightly or not.
 
 - **Applications.** Each is either scored or sent back with a reason, once. A scored farm's land is
   just its parcels' polygons on the map, with none lost and none added.
 - **Self-crossing outlines.** A ring is accepted exactly when it's closed, has at least three edges,
-  and no two of them meet except where one ends and the next begins. Edges that have any point in
-  common are found to meet. If any ring of any of its parcels is refused, an application gets no
-  score. One that's a single parcel of a single sound ring always gets one. That other sound farms
-  are scored, that edges which are apart aren't said to meet, and that an edge is caught doubling
-  back on the one before, are only tested.
+  and no two of them are found to meet, except where one ends and the next begins. No meeting is
+  missed. An application with a refused ring gets no score, and one that's just a single accepted
+  ring always gets one. It's only tested that other sound farms are scored, that edges which are apart
+  aren't found to meet, and that an edge is caught doubling back on the one before.
 - **Holes.** The area on a sheet is that of its parcels' outer rings less every hole's, by the
   shoelace formula, whichever way the rings run. Checking that holes lie inside their land and apart,
   and that pieces don't overlap, is only tested.
@@ -105,13 +107,14 @@ run that crashes. Most are in one place, as the claims of `Review.of` in src/rev
   facing edges lie exactly along each other, the whole of that is counted, wherever their corners
   are. That it's also so across rounding or a gap within the tolerance is only tested, and so is
   which way an edge faces.
-- **Across a road.** No part of an edge is found to face another edge that's 10 cm away or less, that's
-  farther than the width plus the tolerance, or that's behind one of the edges that were found near
-  them. Nor does a part that's on a border with a piece face that piece too. Pieces are neighbors
-  across a road only if each side that's found is as long as the width, to the millimeter, and they
-  share a border or aren't found to touch. The rest of this is only tested: working out where one edge
-  is from another, finding the edges that are near, noticing a parcel that covers the whole road,
-  finding that pieces touch, adding up a side, and that no outline which does face is missed.
+- **Across a road.** Looking from one edge to another, no part counts that's 10 cm away or less, that's
+  farther than the width plus the tolerance, or that's 1 mm or more behind an edge found between them.
+  No outline is both on a border with a piece and across a road from it. Two pieces are neighbors
+  across a road only if each is found to face the other along the width, to the millimeter, and they
+  share a border or aren't found to touch. The other steps are only tested: converting W from the
+  map's units, measuring between edges, finding the parcels in the way, finding that pieces touch,
+  and putting the edges' parts together. So it isn't proved of whole parcels that they never count
+  through another parcel or from too far away, or that they always count when they should.
 - **Either side.** Whichever of two pieces of land is taken first, they have a border of the same
   length, or none, and the same goes for a road between them.
 - **Neighbors** are pieces that share a border or are across a road. A sheet lists every protected
@@ -121,12 +124,12 @@ run that crashes. Most are in one place, as the claims of `Review.of` in src/rev
   the protected land that such a chain connects to it. No other applicant is part of a chain. Every
   block's area is the sum of its pieces', without their holes. The protected land is every protected
   parcel that isn't reported as left out.
-- **Frontage** is never more than the farm's boundary, and a part of an edge that's marked twice
-  counts once. The score is their ratio, to the nearest tenth of a percent. Marking the right parts is
-  only tested.
+- **Frontage** is never more than the farm's boundary, and no part of an edge counts twice. The score
+  is their ratio, to the nearest tenth of a percent. Which parts of the outline count as frontage, and
+  which are left out as beside the farm's own land, is only tested.
 - **House lots.** A ring is a house lot's rim exactly when it's a hole whose area rounds to AREA or
-  less. What's left out is all of those rims that isn't marked as frontage or as beside the farm's own
-  land, and nothing of any other ring. For the same farm and neighbors, the boundary and the rims left
+  less. All of each rim is taken off the boundary, except what's frontage or is already left out, and
+  nothing is taken off any other ring. For the same farm and neighbors, the boundary and the rims left
   out add up to the boundary without the option, the frontage is the same, and the score is never
   lower. Reading AREA, passing it on to each sheet, and that the rest of a report is unchanged are only
   tested.
