@@ -88,3 +88,77 @@ README.md or NOTES.md allows each of these. Each was tried, and could hurt a use
 - **A link beside a polygon, in one of the county's own properties, is passed over.** If it's a second
   piece of land, the farm is scored without it.
 - **In a tie, capitals sort first,** so Zook is ranked above de Vries.
+
+## 2027-01-07, at 5f1a857
+A second review of the same code, which looked where the first didn't. It found two more bugs, both
+where two outlines start at one corner and drift apart or across each other. The three above still stand.
+
+### What was tried
+- 18,662 pairs of parcels against their exact overlap, at tolerances of 2, 20, 100 and 1,000. No overlap
+  was reported where there was none, and only thin wedges were missed (bug 1).
+- 2,583 counties cut at random angles, with sharp corners and extra corners along their edges, against a
+  model written for this review. About half had roads. Boundary, frontage and block all agreed.
+- 3,600 winding borders whose two sides differ within the tolerance. All counted, with no warning.
+- One outline in eleven spellings of GML, on the roll and in the way of a road. Eight were read rightly,
+  and the other three were reported if on the roll.
+- Maps in other encodings, empty rings and huge coordinates. Rolls with repeated headings, stray quotes
+  or CR endings. Input from a pipe, the two files swapped, and a full disk.
+- Large shapes, with and without roads: a forest of 200,000 corners beside 2,000 farms, 10,000 farms in
+  one parcel's holes, a farm of 10,000 pieces, 1,500 slanted strips and a ring of a million corners.
+  The slowest took 9 s.
+
+### Bugs, worst first
+Each parcel below is a polygon with that `gml:id`, and with that `posList` as its outer ring.
+
+**1. A tapering overlap goes unnoticed though it's about twice the tolerance wide, and its border is
+lost too.** F and P share a corner, and P's next corner is 19 cm inside F. They have 38 m² in common.
+
+    F  applicant   0 0  400 0  400 400  0 400  0 0
+    P  protected   400 0  800 0  800 400  399.81 400  400 0
+    --units meters --tolerance 100
+
+- Right: a warning that F and P overlap, and exit code 1, as at the default tolerance. NOTES.md excuses
+  only an overlap "that's no wider than the tolerance", and any other gets a warning. A user may well
+  choose 100, since the warning for a gap of 10 cm says "see --tolerance".
+- Seen: F scores 0.0 and "stands alone", with no warning and exit code 0. With 399.91 it scores 25.0,
+  and with 399.79 it gets the warning. At `--tolerance 1000`, 398.1 is missed in the same way.
+- If F and P are applicants of one farm, NOTES.md says that it's sent back. With a protected 400 m square
+  to the west, it scores 12.5 with no warning, and the line between its parcels counts as boundary.
+  Drawn without the overlap, it scores 16.7. If they're two farms, neither is warned.
+- At `--tolerance 20`, with 399.96, that one farm also scores 12.5 and isn't sent back. It does get a
+  warning, but that its parcels "just miss each other".
+
+**2. A narrow gap gets no warning if it widens past 10 cm before the next corner.** F and P share a
+corner, and are 12 cm apart after 400 m. So the gap is 10 cm or less for 333 m.
+
+    F  applicant   0 0  400 0  400 400  0 400  0 0
+    P  protected   400 0  800 0  800 400  400.12 400  400 0
+    --units meters
+
+- Right: a warning that F and P just miss each other, and exit code 1. NOTES.md says that "a gap of up to
+  10 cm that costs a meter or more of border gets a warning", and "that includes the tip of a wedge".
+  The very same land does get it if P's side has one more corner on its straight line, at `400.06 200`.
+- Seen: F scores 0.0 and "stands alone", with no warning and exit code 0. If both are protected, they're
+  two blocks, and a farm beside one of them gets the smaller block with no warning.
+
+### For the owner to decide
+README.md or NOTES.md allows each of these. Each was tried, and could hurt a user with no warning.
+
+- **A wider `--road-width` can lower a score,** since W is also the least length that counts. A farm that
+  faces protected land along 100 m of a 20 m road scores 6.3 at a width of 100, and 0.0 at 101. One that
+  faces sixteen protected lots of 25 m each, all in one block, scores 0.0 at a width of 30.
+- **A road of just W may be partly lost on a map given to 0.01 ft.** For a 50 ft road at `--road-width 50`,
+  the score was too low at 24 of 200 angles. At `--tolerance 20` all were right.
+- **A road's id that's mistyped on the roll isn't reported,** and the road stays in the way. A score of
+  25.0 became 0.0.
+- **A feature that's written inside a parcel's property is taken for its land.** A 16 ha farm with its
+  neighbor in full under `<adjoins>` had an area of 32 ha, and scored 16.7 for 25.0.
+- **A parcel off the roll looks like a road if its `coordinates` are written `x, y`,** with a space. A
+  score of 0.0 became 25.0. This is like the first review's bug 2.
+- **A protected parcel in degrees that names no system is accepted,** on a map that's otherwise in meters.
+  The farm that it borders scored 0.0.
+- **Two spellings of one EPSG code are taken to have the same order of axes.** In a file that has both
+  `EPSG:31467` and its URN, which puts north first, a farm lost its neighbor and scored 0.0.
+- **A wide tolerance rewards a ragged side.** At `--tolerance 1000`, the zigzag in NOTES.md raises a 1 ha
+  square's score from 25.0 to 31.0.
+- **A no-break space in a farm's name splits it into two applications,** whose names look the same.
