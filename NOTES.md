@@ -1,10 +1,7 @@
 # Notes
 
 ## Open questions
-1. **Should a house lot's rim be left out where it's protected frontage,** as around a protected
-   cemetery? It isn't: that part stays in both the boundary and the frontage, and only the rest of the
-   rim is left out. A shared border has to count in full (rule 2). Taking it off the boundary alone
-   could give a score over 100, and taking it off both could lower the score.
+None.
 
 ## Rules that must always hold
 1. Parcels that touch only at a corner are never neighbors, whatever wedge of open ground lies between
@@ -83,7 +80,8 @@ These apply only with `--house-lot AREA`.
   lies in it. A hole that touches another ring at a point is still a hole.
 - A lot that's cut from a farm's edge, or lies between two of its pieces, isn't a hole.
 - A house lot's rim is taken off the boundary, and the score and the ranking come from what remains.
-  The parts of it that are protected frontage stay, whether they're on a border or across a road.
+- The part of a house lot's rim that's protected frontage, as around a protected cemetery, stays in
+  both the boundary and the frontage, whether it's on a border or across a road.
 - The row `House lot rims` has all that was taken off, without the outline that was already left out.
   There's no row if that would be printed as 0.00.
 - The outline of a farm's own piece that lies in a house lot isn't the lot's rim, and still counts.
