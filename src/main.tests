@@ -713,3 +713,58 @@ test "a house lot's area is from 0.001 to 100, with at most three decimal places
     }
   })
 }
+
+test "an easement isn't hidden by the tax parcel that it's drawn on" with scenarios {
+  parcels = [
+    "F 0 -420 300 -420 300 80 0 -20 0 -420",
+    "P 50 16.67 200 66.67 160 186.67 10 136.67 50 16.67",
+    "T 0 0 300 100 300 400 0 400 0 0",
+  ]
+  rows = "F,applicant,\nP,protected,\n"
+  options = "--units meters --road-width 30 --tolerance 20"
+  check_report(parcels, rows, options, exit_code: 0, report: """
+    == Applications ==
+    Farm  Score       Area  Frontage      Block  If accepted
+    F      10.4  13.500 ha  158.11 m  15.500 ha  enlarges B1
+
+    == Sheet: F ==
+    Parcels             F
+    Area                13.500 ha
+    Boundary            1,516.23 m
+    Protected frontage  158.11 m
+                        158.11 m with P in B1, across a road
+    Block if accepted   15.500 ha, enlarges B1 (now 2.000 ha)
+    Score               10.4
+
+    == Protected blocks today ==
+    Block      Area  Parcels
+    B1     2.000 ha  P
+    """)
+}
+
+test "an easement that's more than the tolerance behind the roadside is hidden" with scenarios {
+  parcels = [
+    "F 0 -420 300 -420 300 80 0 -20 0 -420",
+    "P 50 16.72 200 66.72 160 186.72 10 136.72 50 16.72",
+    "T 0 0 300 100 300 400 0 400 0 0",
+  ]
+  rows = "F,applicant,\nP,protected,\n"
+  options = "--units meters --road-width 30 --tolerance 20"
+  check_report(parcels, rows, options, exit_code: 0, report: """
+    == Applications ==
+    Farm  Score       Area  Frontage      Block  If accepted
+    F       0.0  13.500 ha    0.00 m  13.500 ha  stands alone
+
+    == Sheet: F ==
+    Parcels             F
+    Area                13.500 ha
+    Boundary            1,516.23 m
+    Protected frontage  0.00 m
+    Block if accepted   13.500 ha, stands alone
+    Score               0.0
+
+    == Protected blocks today ==
+    Block      Area  Parcels
+    B1     2.000 ha  P
+    """)
+}
