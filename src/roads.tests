@@ -1,3 +1,4 @@
+import math
 import random
 import ./shapes { polygon, tract }
 
@@ -69,6 +70,52 @@ test "a copy of one side doesn't hide it, even after rounding" {
   expect sides(field, east, [each(east, "109.999,0 150,0 150,50 110,50")]) == both(100)
 }
 
+// A rectangle that's `back` meters behind a roadside, which runs through `start` at this angle.
+// It's on the left, from `from` meters along the roadside to `to`.
+fn behind_roadside(start: (F64, F64), angle: F64, from: F64, to: F64, back: F64) -> Text {
+  (cos, sin) = (angle.cos(), angle.sin())
+  [(from, back), (to, back), (to, 90.0), (from, 90.0)]
+    .map(((x, y)) => "{start.0 + x * cos - y * sin},{start.1 + x * sin + y * cos}")
+    .join(" ")
+}
+
+// An easement, and then the tax parcel that it's drawn on. The tolerance is measured along the
+// axes, and rounding may move the two roadsides by another millimeter.
+fn easement(
+  start: (F64, F64),
+  angle: F64,
+  half: F64,
+  is_within: Bool,
+  tolerance: Tolerance,
+  edit rng: random.Rng,
+) -> (Text, Text) {
+  share = if rng.chance(0.5) { 1.0 } else { rng.float() }
+  steps = if is_within { F64(tolerance - 1) * share } else { F64(tolerance + 2) / max(share, 0.5) }
+  back = steps / 1000.0 * (angle.cos().abs() + angle.sin().abs())
+  (
+    behind_roadside(start, angle, -half, half, back),
+    behind_roadside(start, angle, -half - 1.0, half + 1.0, 0.0),
+  )
+}
+
+test "land is on a roadside just if it's within the tolerance of it, on either side of any road" (
+  seed: u32,
+  tolerance: Tolerance,
+  are_within: [Bool; 2],
+) {
+  var rng = random.new(seed)
+  (angle, taper) = (6.3 * rng.float(), rng.float() - 0.5)
+  (ours, our_parcel) = easement((0.0, 0.0), angle, 10.0, are_within[0], tolerance, edit rng)
+  across = (12.0 * angle.sin(), -12.0 * angle.cos())
+  (theirs, their_parcel) =
+    easement(across, angle + math.pi + taper, 16.0, are_within[1], tolerance, edit rng)
+
+  polygons = [ours, our_parcel, theirs, their_parcel].map(outline => polygon(outline))
+  roads = Roads(30, :meters, Obstacles(polygons, :meters))
+  length = roads.side(tract(ours), tract(theirs), tolerance).length
+  expect if are_within == [true, true] { (length - 20_000_000).abs() <= 1500 } else { length == 0 }
+}
+
 test "a piece may face the rim of a hole" {
   expect sides("{field} / 20,20 80,20 80,80 20,80", "30,30 70,30 70,70 30,70") == both(160)
 }
@@ -97,8 +144,17 @@ fn sides_of(ring: [Place]) -> List<(Place, Place)> {
   List.filled_by(ring.size, at => (ring[at], ring[(at + 1) % ring.size]))
 }
 
-// How far the line goes before each time that it crosses the ring.
-fn hits(from: Place, step: Place, ring: [Place]) -> List<F64> {
+// The line crosses an edge after `distance`, and is within the tolerance of it for `leeway` before.
+data Hit { distance: F64, leeway: F64 }
+
+// Moves from an edge's line until a square of the tolerance around the point is clear of it.
+fn leeway(a: Place, b: Place, step: Place, tolerance: Tolerance) -> F64 {
+  (x, y) = (b.0 - a.0, b.1 - a.1)
+  F64(tolerance) / 1000.0 * max((x - y).abs(), (x + y).abs()) / (x * step.1 - y * step.0).abs()
+}
+
+// Each time that the line crosses the ring.
+fn hits(from: Place, step: Place, ring: [Place], tolerance: Tolerance) -> List<Hit> {
   sides_of(ring).filter_map(((a, b)) => {
     (first, second) = (
       step.0 * (a.1 - from.1) - step.1 * (a.0 - from.0),
@@ -106,20 +162,33 @@ fn hits(from: Place, step: Place, ring: [Place]) -> List<F64> {
     )
     if (first > 0.0) == (second > 0.0) { return none }
     share = first / (first - second)
-    some(
-      step.0 * (a.0 + share * (b.0 - a.0) - from.0) + step.1 * (a.1 + share * (b.1 - a.1) - from.1)
-    )
+    (x, y) = (a.0 + share * (b.0 - a.0) - from.0, a.1 + share * (b.1 - a.1) - from.1)
+    some(Hit { distance: step.0 * x + step.1 * y, leeway: leeway(a, b, step, tolerance) })
   })
 }
 
-fn model_faces(edge: Edge, meters: F64, target: [Place], rings: [List<Place>]) -> Bool {
+fn model_faces(
+  edge: Edge,
+  meters: F64,
+  target: [Place],
+  rings: [List<Place>],
+  tolerance: Tolerance,
+) -> Bool {
   length = F64(Int(edge.length())) / 1000.0
   (x, y) = (F64(edge.to.x - edge.from.x) / length, F64(edge.to.y - edge.from.y) / length)
   from = (F64(edge.from.x) / 1000.0 + meters * x, F64(edge.from.y) / 1000.0 + meters * y)
-  distance = hits(from, (y, -x), target).filter(hit => hit > 0.0).min() else return false
-  0.1 < distance <= 30.002 and rings.all(ring => {
-    ahead = hits(from, (y, -x), ring).filter(hit => hit >= 0.001)
-    ahead.size % 2 == 0 and ahead.all(hit => hit > distance - 0.001)
+  step = (y, -x)
+  roadside = leeway((0.0, 0.0), (x, y), step, tolerance)
+
+  // The line enters the target at every other hit, counting back from the last.
+  ends = hits(from, step, target, tolerance).sorted_by(hit => -hit.distance)
+  ends.chunks(2).map(pair => pair[1]).any(end => {
+    0.1 < end.distance <= 30.0 + F64(tolerance) / 1000.0 and rings.all(ring => {
+      ahead = hits(from, step, ring, tolerance)
+      ahead.count(hit => hit.distance > end.distance / 2.0) % 2 == 0 and ahead.all(hit => {
+        hit.distance <= roadside or end.distance - hit.distance <= min(hit.leeway, end.leeway)
+      })
+    })
   })
 }
 
@@ -134,7 +203,7 @@ fn random_ring(corners: Size, size: Int, edit rng: random.Rng) -> List<Place> {
 }
 
 // Returns how many of the points that were tried face the other triangle.
-fn check_lines(seed: u32) -> Int {
+fn check_lines(seed: u32, tolerance: Tolerance) -> Int {
   var rng = random.new(seed)
   var rings: List<List<Place>> = [
     random_ring(3, 40_000, edit rng),
@@ -147,15 +216,20 @@ fn check_lines(seed: u32) -> Int {
   outlines = rings.map(ring => ring.map(((x, y)) => "{x},{y}").join(" "))
   roads = Roads(30, :meters, Obstacles(outlines.map(outline => polygon(outline)), :meters))
   (ours, theirs) = (tract(outlines[0]), tract(outlines[1]))
-  facings = roads.side(ours, theirs, 2).facings
+  facings = roads.side(ours, theirs, tolerance).facings
 
   var count = 0
   for edge in ours.edges() {
     found = facings.filter(facing => facing.edge == edge).flat_map(facing => facing.spans)
+    bordered = borders.stretches_along(edge, theirs, tolerance)
+      .map(stretch => Span.along(edge, stretch.line))
     for at in 5000..Int(edge.length()) - 5000 by 200_000 {
+      is_bordered = bordered.any(span => span.from <= at < span.to)
+
       // The grid can't say which side of a shadow a point is on, if it's within 2 mm.
       answers = [-0.002, 0.0, 0.002].map(
-        shift => model_faces(edge, F64(at) / 1.0e6 + shift, rings[1], rings)
+        shift => not is_bordered
+          and model_faces(edge, F64(at) / 1.0e6 + shift, rings[1], rings, tolerance)
       )
       expect answers.has(found.any(span => span.from <= at < span.to))
       if answers[1] { count += 1 }
@@ -165,14 +239,17 @@ fn check_lines(seed: u32) -> Int {
   count
 }
 
-test "a point faces a piece just if a line straight out gets there over open ground" (seed: u32) {
-  _ = check_lines(seed)
+test "a point faces a piece just if a line straight out gets there over open ground" (
+  seed: u32,
+  tolerance: Tolerance,
+) {
+  _ = check_lines(seed, each(borders.default_tolerance, tolerance))
 }
 
 test "many of the triangles face each other" {
   var facing = 0
   for seed in 0..60 {
-    if check_lines(u32(seed)) > 0 { facing += 1 }
+    if check_lines(u32(seed), borders.default_tolerance) > 0 { facing += 1 }
   }
 
   expect facing >= 20
