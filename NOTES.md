@@ -13,8 +13,8 @@ None.
 6. A farm's block is exactly the protected land that's connected to it by shared borders and, with
    `--road-width`, by neighbors across a road. No other applicant counts toward it.
 7. No part of a farm's boundary counts twice toward its frontage.
-8. Land never counts as across a road where another parcel lies between, or where it's farther than
-   the width allows.
+8. Land never counts as across a road where another parcel lies between, apart from the tolerance, or
+   where it's farther than the width allows.
 9. Being neighbors across a road, and the length of it, are the same from either side.
 10. A road is never part of any area.
 11. Without `--house-lot`, no hole is a house lot. With it, a hole that's larger counts as it does
@@ -65,8 +65,10 @@ These apply only with `--road-width W`.
   is frontage, and outline that faces one in the same farm is left out of its boundary.
 - A sheet has a separate row for a neighbor across a road. For each two pieces, its length is the
   shorter of the two sides that face. If lengths are printed alike, a shared border goes before a road.
-- Outlines that are under 1 mm apart, as rounding leaves two copies of one line, are reached together.
-  So a parcel that's drawn over another, up to the same roadside, doesn't hide it.
+- An outline that's within the tolerance of another's roadside is on that roadside, and neither hides
+  the other. So a tax parcel doesn't hide an easement that's drawn on it, and a strip along a roadside
+  is only in the way if it's wider than the tolerance. An outline that's farther behind is hidden.
+- However wide the tolerance, the point halfway across a road has to be open ground.
 - A faulty parcel is in the way as far as it can be read. Each ring is closed through the positions
   that can be read, with straight lines for arcs. All of its lines are in the way, and so is all that
   its outer rings go around, less the holes that can be read.

@@ -108,11 +108,11 @@ are proved for whatever land is found to be across one, rightly or not.
   are. That it's also so across rounding or a gap within the tolerance is only tested, and so is
   which way an edge faces.
 - **Across a road.** Looking from one edge to another, no part counts that's 10 cm away or less, that's
-  farther than the width plus the tolerance, or that's 1 mm or more behind an edge found between them.
-  No outline is both on a border with a piece and across a road from it. Two pieces are neighbors
+  farther than the width plus the tolerance, or that's behind an edge found between them, unless that
+  edge is within the tolerance of either roadside. No outline is both on a border with a piece and across a road from it. Two pieces are neighbors
   across a road only if each is found to face the other along the width, to the millimeter, and they
   share a border or aren't found to touch. The other steps are only tested: converting W from the
-  map's units, measuring between edges, finding the parcels in the way, finding that pieces touch,
+  map's units, measuring the distance and the tolerance between edges, finding the parcels in the way, finding that pieces touch,
   and putting the edges' parts together. So it isn't proved of whole parcels that they never count
   through another parcel or from too far away, or that they always count when they should.
 - **Either side.** Whichever of two pieces of land is taken first, they have a border of the same

@@ -28,10 +28,17 @@ pub fn Roads.margin(self, tolerance: Tolerance) -> Int { @reach(tolerance).ceil_
 fn Roads.is_enough(self, length: Micrometers) -> Bool { length >= @width / 1000 * 1000 - 500 }
 
 // The parcels' edges that may be between this part of our edge and the target.
-fn Roads.profiles_before(self, target: Profile, ours: Edge, part: Span) -> List<Profile> {
+fn Roads.profiles_before(
+  self,
+  target: Profile,
+  ours: Edge,
+  part: Span,
+  tolerance: Tolerance,
+) -> List<Profile> {
   start = Bounds.between(sight.place(ours, part.from, 0), target.point(ours, part.from))
   end = Bounds.between(sight.place(ours, part.to, 0), target.point(ours, part.to))
-  @obstacles.edges_near(start.joined(end).grown(1)).filter_map(edge => Profile.of(edge, ours))
+  @obstacles.edges_near(start.joined(end).grown(1))
+    .filter_map(edge => Profile.of(edge, ours, tolerance))
 }
 
 // The parts of our edge from which a line straight out reaches theirs, over open ground alone.
@@ -39,23 +46,28 @@ fn Roads.view(self, ours: Edge, theirs: Edge, tolerance: Tolerance) -> List<Span
   // No micrometer counts if it's too far from theirs, or if an edge that was found is between them.
   claim every at: Int {
     if is_covered(result, at) {
-      Profile.of(theirs, ours) is some(target)
+      Profile.of(theirs, ours, tolerance) is some(target)
         and target.is_in_range(at, @width + 1000 * tolerance)
-        and every other in @profiles_before(target, ours, target.part_in_range(@reach(tolerance))) {
-          not sight.hides(other, target, at)
+        and every other in @profiles_before(
+          target,
+          ours,
+          target.part_in_range(@reach(tolerance)),
+          tolerance,
+        ) {
+          not sight.hides(other, target, at, sight.own_leeway(ours, tolerance))
         }
     }
   }
 
   if not ours.opposes(theirs) { return [] }
-  target = Profile.of(theirs, ours) else return []
+  target = Profile.of(theirs, ours, tolerance) else return []
   range = target.part_in_range(@reach(tolerance))
   if range.from == range.to { return [] }
 
-  others = @profiles_before(target, ours, range)
+  others = @profiles_before(target, ours, range, tolerance)
 
   // A parcel that's drawn over both sides of the road has no edge between them.
-  target.parts_in_view(range, others).filter(part => {
+  target.parts_in_view(range, others, sight.own_leeway(ours, tolerance)).filter(part => {
     @obstacles.is_open(target.halfway(ours, (part.from + part.to) / 2))
   })
 }

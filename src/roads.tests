@@ -50,9 +50,17 @@ test "any parcel that's between is in the way" {
   expect sides(field, east, [other]) == both(60)
 }
 
-test "a strip of one millimeter along either side is in the way" {
-  strip = each("100,0 100.001,0 100.001,40 100,40", "109.999,0 110,0 110,40 109.999,40")
-  expect sides(field, east, [strip]) == both(60)
+test "a strip along either side is in the way just if it's wider than the tolerance" {
+  (tolerance, is_wider) = (each(1, 2, 20, 1000), each(false, true))
+  width = F64(tolerance + if is_wider { 1 } else { 0 }) / 1000.0
+  (from, to) = each((100.0, 100.0 + width), (110.0 - width, 110.0))
+  expect sides(field, east, ["{from},0 {to},0 {to},40 {from},40"], tolerance)
+    == both(if is_wider { 60 } else { 100 })
+}
+
+test "a parcel that fills a road is in the way, even if all of it is on the two roadsides" {
+  (beyond, filler) = ("101.5,0 200,0 200,100 101.5,100", "100,0 101.5,0 101.5,90 100,10")
+  expect sides(field, beyond, [filler], tolerance: 1000) == both(50)
 }
 
 test "a parcel that's all around is in the way, except in its hole" {

@@ -1,5 +1,5 @@
 // Looks straight out from an edge, and finds the parts of it from which another edge is in view.
-import ./borders
+import ./borders { Tolerance }
 import ./edges { Edge }
 import ./grid { Point, max_coordinate }
 import ./spans { Span, is_covered }
@@ -7,13 +7,10 @@ import ./spans { Span, is_covered }
 // Depths are kept in this fraction of a micrometer, so that a slope is a whole number.
 const fine = 1 << 50
 
-// Rounding moves two copies of a slanted line apart. Neither hides the other unless it's this many
-// micrometers in front, which is one step of the grid.
-const blur = 1000
-
 // How an edge looks from ours. It's abreast of this span, `start` out from the span's beginning,
-// and `slope` farther with each micrometer.
-pub data Profile { span: Span, start: i128, slope: i128 }
+// and `slope` farther with each micrometer. A line straight out is within the tolerance of it for
+// `leeway` micrometers before it gets there.
+pub data Profile { span: Span, start: i128, slope: i128, leeway: i128 = 0 }
 
 spec fn Profile.exact_depth(self, at: Int) -> Int { @start + @slope * (at - @span.from) }
 
@@ -23,8 +20,8 @@ fn Profile.depth(self, at: Size) -> i128 {
   @start + @slope * (at - @span.from)
 }
 
-fn Profile.level(span: Span, micrometers: Int) -> Profile {
-  Profile { span, start: i128(micrometers) * fine, slope: 0 }
+fn Profile.level(span: Span, micrometers: i128) -> Profile {
+  Profile { span, start: micrometers * fine, slope: 0 }
 }
 
 fn direction(edge: Edge) -> (F64, F64) {
@@ -56,15 +53,30 @@ pub fn place(edge: Edge, along: Size, out: Int) -> Point {
   }
 }
 
+// How many micrometers straight out from ours it takes to go this many millimeters from the edge,
+// along the map's axes. The edge is abreast of `extent` micrometers of our line.
+fn leeway(edge: Edge, extent: i128, millimeters: Int) -> i128 {
+  require extent > 0
+
+  (i128(1_000_000) * millimeters * (edge.width() + edge.height()) + extent - 1) / extent
+}
+
+// The same from our edge itself. It's up to 1.42 times as far on a slant.
+pub fn own_leeway(ours: Edge, millimeters: Int) -> i128 { leeway(ours, ours.length(), millimeters) }
+
 // It's none if the edge is off to one side of ours. One that's seen end on has an empty span.
-pub fn Profile.of(theirs: Edge, ours: Edge) -> Profile? {
+pub fn Profile.of(theirs: Edge, ours: Edge, tolerance: Tolerance) -> Profile? {
   (a, b) = (locate(theirs.from, ours), locate(theirs.to, ours))
   (first, last) = if a.0 <= b.0 { (a, b) } else { (b, a) }
   (from, to) = (max(first.0, 0), min(last.0, Int(ours.length())))
   if from > to { return none }
 
-  slope = if first.0 == last.0 { 0 } else { i128(last.1 - first.1) * fine / (last.0 - first.0) }
-  Profile { span: Span { from, to }, start: i128(first.1) * fine + slope * (from - first.0), slope }
+  (span, extent) = (Span { from, to }, last.0 - first.0)
+  if extent == 0 { return Profile.level(span, first.1) }
+
+  slope = i128(last.1 - first.1) * fine / extent
+  start = i128(first.1) * fine + slope * (from - first.0)
+  Profile { span, start, slope, leeway: leeway(theirs, extent, tolerance) }
 }
 
 // The edge's own point that's straight out from this far along ours, and the point halfway to it.
@@ -125,31 +137,56 @@ pub fn Profile.part_in_range(self, reach: Int) -> Span {
 }
 
 // Whether a line straight out from this far along our edge meets the other before the target.
-pub spec fn hides(other: Profile, target: Profile, at: Int) -> Bool {
+// `roadside` is our edge's own leeway. An edge that's within that is on our roadside, and one
+// that's within the tolerance of the target, as the target is of it, is on the far one.
+pub spec fn hides(other: Profile, target: Profile, at: Int, roadside: Int) -> Bool {
   other.span.from <= at < other.span.to
-    and blur * fine <= other.exact_depth(at) <= target.exact_depth(at) - blur * fine
+    and other.exact_depth(at) > roadside * fine
+    and target.exact_depth(at) - other.exact_depth(at) > min(other.leeway, target.leeway) * fine
+}
+
+fn Profile.abreast_part(self, span: Span) -> Span {
+  Span { from: max(span.from, @span.from), to: min(span.to, @span.to) }
 }
 
 // It's empty, but in the right place, for an edge that's seen end on.
-fn shadow(other: Profile, target: Profile, span: Span) -> Span {
+fn shadow(other: Profile, target: Profile, span: Span, roadside: i128) -> Span {
   claim every at in span.from..span.to {
-    (result.from <= at < result.to) == hides(other, target, at)
+    (result.from <= at < result.to) == hides(other, target, at, roadside)
   }
 
-  both = Span { from: max(span.from, other.span.from), to: min(span.to, other.span.to) }
+  both = other.abreast_part(span)
   if both.from >= both.to { return Span { from: both.to, to: both.to } }
 
-  ahead = part_beyond(both, other, Profile.level(both, blur), -1)
-  part_beyond(ahead, target, Profile { ..other, start: other.start + i128(blur) * fine }, -1)
+  ahead = part_beyond(both, other, Profile.level(both, roadside), 0)
+  start = other.start + min(other.leeway, target.leeway) * fine
+  part_beyond(ahead, target, Profile { ..other, start }, 0)
 }
 
-// The parts of the span from which no other edge hides this one. No edge runs through the ground
-// that one of them looks across, so that's either all open or all in some parcel.
-pub fn Profile.parts_in_view(self, span: Span, others: [Profile]) -> List<Span> {
+// An empty span where the other edge is halfway to the target. On a road that's under two
+// tolerances wide, an edge can cross from one side to the other and never hide anything.
+fn halfway_crossing(other: Profile, target: Profile, span: Span) -> Span? {
+  claim if result is some(crossing) { crossing.from == crossing.to }
+
+  both = other.abreast_part(span)
+  if both.from >= both.to { return none }
+
+  middle = Profile { ..target, start: target.start / 2, slope: target.slope / 2 }
+  past = part_beyond(both, other, middle, 0)
+  at = if other.slope > middle.slope { past.from } else { past.to }
+  Span { from: at, to: at }
+}
+
+// The parts of the span from which no other edge hides this one. No edge runs through the middle
+// of the ground that one of them looks across, so that's either all open or all in some parcel.
+pub fn Profile.parts_in_view(self, span: Span, others: [Profile], roadside: i128) -> List<Span> {
   claim every at: Int {
     is_covered(result, at)
-      == (span.from <= at < span.to and every other in others { not hides(other, self, at) })
+      == (span.from <= at < span.to
+        and every other in others { not hides(other, self, at, roadside) })
   }
 
-  spans.uncovered(span, others.map(other => shadow(other, self, span)))
+  shadows = others.map(other => shadow(other, self, span, roadside))
+  crossings = others.filter_map(other => halfway_crossing(other, self, span))
+  spans.uncovered(span, shadows + crossings)
 }
