@@ -132,3 +132,68 @@ test "two tapers side by side don't overlap, even if rounding gives them an edge
   theirs = "0,0 0.023,0.007 0.053,0.017 1903.743,612.994 1869.419,710.825 0.027,0.01"
   expect not overlap(ours, theirs)
 }
+
+// The corners of a straight side, with up to three spare ones anywhere along it, or with many.
+fn side(from: (F64, F64), to: (F64, F64), edit rng: random.Rng) -> List<(F64, F64)> {
+  count = [0, 0, 1, 3, 40][rng.below(5)]
+  var shares: List<F64> = [0.0, 1.0]
+  for _ in 0..count { shares.push(F64(rng.between(1, 199)) / 200.0) }
+  shares
+    .sorted_by(share => share)
+    .map(share => (from.0 + share * (to.0 - from.0), from.1 + share * (to.1 - from.1)))
+}
+
+fn turned(corners: [(F64, F64)], angle: F64) -> Tract {
+  (cos, sin) = (angle.cos(), angle.sin())
+  tract(corners.map(((x, y)) => "{x * cos - y * sin},{x * sin + y * cos}").join(" "))
+}
+
+// Their side runs into ours by the widths at its two ends. Both end on one line, at any slant.
+fn drifting(widths: (F64, F64), angle: F64, edit rng: random.Rng) -> (Tract, Tract) {
+  length = 40.0 + 400.0 * rng.float()
+  slant = [0.0, rng.float() - 0.5][rng.below(2)]
+  ours = side((0.0, 0.0), (0.0, length), edit rng) + [(-30.0, length - 30.0 * slant), (-30.0, 0.0)]
+  theirs = side((-widths.0, 0.0), (-widths.1, length - widths.1 * slant), edit rng)
+    + [(30.0, length + 30.0 * slant), (30.0, 0.0)]
+  (turned(ours, angle), turned(theirs, angle))
+}
+
+test "two sides overlap just if they do by more than the tolerance, wherever their corners are" (
+  seed: u32,
+  tolerance: Tolerance,
+) {
+  var rng = random.new(seed)
+  for _ in 0..10 {
+    // The tolerance is measured along the axes, and rounding moves the sides by up to 1 mm more.
+    (angle, is_wider) = (6.3 * rng.float(), rng.chance(0.5))
+    share = [1.0, 0.4 + 0.6 * rng.float()][rng.below(2)]
+    steps = if is_wider {
+      (1.03 * F64(tolerance) + 2.0) / share
+    } else {
+      F64(tolerance - 1) * share
+    }
+
+    widest = steps / 1000.0 * (angle.cos().abs() + angle.sin().abs())
+    narrowest = widest * [0.0, 1.0, 2.0 * rng.float() - 1.0][rng.below(3)]
+    (ours, theirs) = drifting((narrowest, widest), angle, edit rng)
+    expect (find(ours, theirs, tolerance) is not none) == is_wider
+    expect (find(theirs, ours, tolerance) is not none) == is_wider
+  }
+}
+
+test "one millimeter more than the tolerance is an overlap, whatever its shape" (
+  tolerance: Tolerance,
+) {
+  is_wider = each(false, true)
+  x = F64(400_000 - tolerance - if is_wider { 1 } else { 0 }) / 1000.0
+  steps = List.filled_by(20, i => " {x},{400.0 - 0.0005 * F64(tolerance * i)}").join("")
+  other = each(
+    "400,0 800,0 800,400 {x},400",          // It tapers,
+    "{x},0 800,0 800,400 {x},400",          // or doesn't,
+    "400,0 800,0 800,400{steps} 400,300",   // is drawn in short edges,
+    "400,0 400,400 {x},400",                // is all of one parcel,
+    "400,0 800,0 800,400 400,400 {x},200",  // or is widest in the middle.
+  )
+  (ours, theirs) = (tract("0,0 400,0 400,400 0,400"), tract(other))
+  expect (find(ours, theirs, tolerance) is not none) == is_wider
+}
