@@ -22,6 +22,8 @@ None.
 12. A sheet's boundary and the rims left out add up to its boundary without `--house-lot`, apart from
     rounding.
 13. `--house-lot` never lowers a farm's score.
+14. An overlap that's wider than the tolerance is reported, wherever the corners fall along the two
+    sides.
 
 ## Other rules
 ### Scores and borders
@@ -42,6 +44,7 @@ None.
   still scored, with a warning. It doesn't make two parcels neighbors, and counts twice in a block
   that has both.
 - An overlap that's no wider than the tolerance doesn't count, unless one outline copies the other.
+  One that tapers is judged by its widest part.
 - A gap of up to 10 cm that costs a meter or more of border gets a warning, and isn't counted. That
   includes the tip of a wedge, even if another parcel fills it.
 - For a farm that would be in several blocks, the summary and the ranking use the largest. Farms

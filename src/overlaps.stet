@@ -3,10 +3,19 @@ import ./borders { Tolerance }
 import ./contacts
 import ./edges { Edge }
 import ./grid { Bounds, Coordinate, Point }
+import ./sight { Profile }
 import ./tracts { Tract }
 
 // Returns a point at which the tracts overlap, if they do.
 pub fn find(a: Tract, b: Tract, tolerance: Tolerance) -> Point? {
+  if find_clear(a, b, tolerance) is some(point) { return point }
+  point = try (find_narrow(a, b, tolerance) else find_narrow(b, a, tolerance))
+
+  // A wider tolerance shouldn't move the place that a warning gives.
+  find_clear(a, b, borders.default_tolerance) else point
+}
+
+fn find_clear(a: Tract, b: Tract, tolerance: Tolerance) -> Point? {
   find_intrusion(a, b, tolerance) else find_intrusion(b, a, tolerance)
 }
 
@@ -39,12 +48,68 @@ fn find_intrusion(tract: Tract, other: Tract, tolerance: Tolerance) -> Point? {
   none
 }
 
+// An overlap that's under about two tolerances wide may have no point that's well inside either
+// tract, so this measures how far the other's edges have come past each of the tract's.
+fn find_narrow(tract: Tract, other: Tract, tolerance: Tolerance) -> Point? {
+  for ours in tract.edges_near(other.bounds()) {
+    for theirs in other.edges_near(ours.bounds().grown(2 * probe_margin(tolerance))) {
+      if not ours.opposes(theirs) { continue }
+      if find_between(ours, theirs, tract, other, tolerance) is some(point) { return point }
+    }
+  }
+
+  none
+}
+
+// Looks for land that both tracts have between two edges which would be a border, if a corner of
+// theirs weren't more than the tolerance past ours.
+fn find_between(
+  ours: Edge,
+  theirs: Edge,
+  tract: Tract,
+  other: Tract,
+  tolerance: Tolerance,
+) -> Point? {
+  corner = try [theirs.from, theirs.to].first_where(end => is_past(end, ours, tolerance))
+  profile = try Profile.of(theirs, ours, tolerance)
+  leeway = sight.own_leeway(ours, tolerance)
+  wide = profile.part_behind(leeway)
+  if wide.from == wide.to { return none }
+
+  // A taper may be too wide only at its very end, so the probe stays back from that.
+  is_taper = runs_with(theirs.reversed(), ours)
+    and not edges_at(corner, tract, tolerance).any(edge => runs_with(edge, ours))
+  inset = max((wide.to - wide.from) / 2, if is_taper { Int(leeway) } else { 0 })
+  probe = profile.halfway(ours, if profile.slope < 0 { wide.to - inset } else { wide.from + inset })
+
+  // A taper's two sides have been measured. Any other edge that's near the probe narrows the
+  // overlap.
+  margin = tolerance.ceil_div(2)
+  is_clear = edges_at(probe, tract, margin).all(edge => is_taper and runs_with(edge, ours))
+    and edges_at(probe, other, margin)
+      .all(edge => is_taper and (runs_with(edge, theirs) or edge.runs_along(ours)))
+  if not (is_clear and tract.surrounds(probe) and other.surrounds(probe)) { return none }
+
+  past = profile.part_behind(0)
+  sight.place(ours, (past.from + past.to) / 2, 0)
+}
+
+// Whether two edges point the same way, to within half a right angle.
+fn runs_with(a: Edge, b: Edge) -> Bool { (a.turn(b.to) - a.turn(b.from)).abs() <= a.dot(b) }
+
+// Whether the corner is abreast of the edge, and more than the tolerance to its land's side.
+fn is_past(corner: Point, edge: Edge, tolerance: Tolerance) -> Bool {
+  0 <= edge.dot(Edge { from: edge.from, to: corner }) <= edge.dot(edge)
+    and edge.turn(corner) > 0
+    and not edge.is_near(corner, tolerance)
+}
+
 // Where a tract tapers to less than the tolerance, its far side runs the same way as its neighbor's
 // edge, but its near side runs back between them. A narrow strip and its copy do overlap, though.
 fn is_sliver(line: Edge, ours: Edge, tract: Tract, other: Tract, tolerance: Tolerance) -> Bool {
   middle = halfway(line.from, line.to)
-  (our_sides, their_sides) =
-    (edges_at(middle, tract, tolerance), edges_at(middle, other, tolerance))
+  margin = probe_margin(tolerance)
+  (our_sides, their_sides) = (edges_at(middle, tract, margin), edges_at(middle, other, margin))
   is_copy = Set.of(our_sides) == Set.of(their_sides)
   not is_copy and (our_sides + their_sides).any(side => side.opposes(ours))
 }
@@ -84,8 +149,7 @@ fn is_well_inside(point: Point, tract: Tract, tolerance: Tolerance) -> Bool {
   not nearby.any(edge => edge.is_near(point, margin)) and tract.surrounds(point)
 }
 
-fn edges_at(point: Point, tract: Tract, tolerance: Tolerance) -> List<Edge> {
-  margin = probe_margin(tolerance)
+fn edges_at(point: Point, tract: Tract, margin: Int) -> List<Edge> {
   nearby = tract.edges_near(Bounds.between(point, point).grown(margin))
   nearby.filter(edge => edge.is_near(point, margin))
 }

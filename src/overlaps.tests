@@ -149,8 +149,7 @@ fn turned(corners: [(F64, F64)], angle: F64) -> Tract {
 }
 
 // Their side runs into ours by the widths at its two ends. Both end on one line, at any slant.
-fn drifting(widths: (F64, F64), angle: F64, edit rng: random.Rng) -> (Tract, Tract) {
-  length = 40.0 + 400.0 * rng.float()
+fn drifting(widths: (F64, F64), length: F64, angle: F64, edit rng: random.Rng) -> (Tract, Tract) {
   slant = [0.0, rng.float() - 0.5][rng.below(2)]
   ours = side((0.0, 0.0), (0.0, length), edit rng) + [(-30.0, length - 30.0 * slant), (-30.0, 0.0)]
   theirs = side((-widths.0, 0.0), (-widths.1, length - widths.1 * slant), edit rng)
@@ -164,18 +163,21 @@ test "two sides overlap just if they do by more than the tolerance, wherever the
 ) {
   var rng = random.new(seed)
   for _ in 0..10 {
-    // The tolerance is measured along the axes, and rounding moves the sides by up to 1 mm more.
-    (angle, is_wider) = (6.3 * rng.float(), rng.chance(0.5))
+    (length, angle, is_wider) = (40.0 + 400.0 * rng.float(), 6.3 * rng.float(), rng.chance(0.5))
+
+    // The tolerance is measured along the axes, so it isn't quite the same from two sides that
+    // drift. Rounding moves them by up to 1 mm more.
+    drift = 1.0 + 0.003 * F64(tolerance) / length
     share = [1.0, 0.4 + 0.6 * rng.float()][rng.below(2)]
     steps = if is_wider {
-      (1.03 * F64(tolerance) + 2.0) / share
+      (drift * F64(tolerance) + 2.0) / share
     } else {
-      F64(tolerance - 1) * share
+      F64(tolerance - 1) * share / drift
     }
 
     widest = steps / 1000.0 * (angle.cos().abs() + angle.sin().abs())
     narrowest = widest * [0.0, 1.0, 2.0 * rng.float() - 1.0][rng.below(3)]
-    (ours, theirs) = drifting((narrowest, widest), angle, edit rng)
+    (ours, theirs) = drifting((narrowest, widest), length, angle, edit rng)
     expect (find(ours, theirs, tolerance) is not none) == is_wider
     expect (find(theirs, ours, tolerance) is not none) == is_wider
   }
@@ -196,4 +198,10 @@ test "one millimeter more than the tolerance is an overlap, whatever its shape" 
   )
   (ours, theirs) = (tract("0,0 400,0 400,400 0,400"), tract(other))
   expect (find(ours, theirs, tolerance) is not none) == is_wider
+}
+
+test "two tapers side by side don't overlap, even if their far sides are over the tolerance apart" {
+  ours = "0,0 0.027,-0.169 0.356,-2.247 313.26,-1975.315 348.655,-1969.376 0.004,-0.022"
+  theirs = "0,0 0.038,-0.214 348.655,-1969.376 370.449,-1965.393 7.002,-37.147 0.018,-0.096"
+  expect find(tract(ours), tract(theirs), 1) is none
 }

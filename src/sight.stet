@@ -14,7 +14,7 @@ pub data Profile { span: Span, start: i128, slope: i128, leeway: i128 = 0 }
 
 spec fn Profile.exact_depth(self, at: Int) -> Int { @start + @slope * (at - @span.from) }
 
-fn Profile.depth(self, at: Size) -> i128 {
+fn Profile.depth(self, at: Int) -> i128 {
   claim result == @exact_depth(at)
 
   @start + @slope * (at - @span.from)
@@ -41,7 +41,7 @@ fn locate(point: Point, edge: Edge) -> (Int, Int) {
 fn whole(micrometers: F64) -> Int { micrometers.round().to_int() else panic("it's on the grid") }
 
 // The point of the grid that's nearest to a place so many micrometers along the edge, and out.
-pub fn place(edge: Edge, along: Size, out: Int) -> Point {
+pub fn place(edge: Edge, along: Int, out: Int) -> Point {
   (across, up) = direction(edge)
   forward = F64(along) / F64(Int(edge.length()))
   right = F64(out) / 1000.0 / (across * across + up * up).sqrt()
@@ -84,7 +84,7 @@ pub fn Profile.point(self, ours: Edge, at: Size) -> Point {
   place(ours, at, Int(@depth(at) / fine))
 }
 
-pub fn Profile.halfway(self, ours: Edge, at: Size) -> Point {
+pub fn Profile.halfway(self, ours: Edge, at: Int) -> Point {
   place(ours, at, Int(@depth(at) / fine / 2))
 }
 
@@ -134,6 +134,12 @@ pub fn Profile.part_in_range(self, reach: Int) -> Span {
 
   past_gap = part_beyond(@span, self, Profile.level(@span, 1000 * borders.narrow_gap), 0)
   part_beyond(past_gap, Profile.level(@span, reach), self, -1)
+}
+
+// The part of our edge where this one is more than so many micrometers behind it, on its land's
+// side.
+pub fn Profile.part_behind(self, micrometers: i128) -> Span {
+  part_beyond(@span, Profile.level(@span, -micrometers), self, 0)
 }
 
 // Whether a line straight out from this far along our edge meets the other before the target.
