@@ -399,6 +399,7 @@ test "neither a wedge nor a narrow gap is a road" with scenarios {
     Protected frontage  0.00 m
     Block if accepted   11.700 ha, stands alone
     Score               0.0
+    Warning             Parcels 201 and 101 just miss each other along 2.67 m (see --tolerance). The figures above may be wrong.
 
     == Sheet: Sliver ==
     Parcels             202
@@ -813,5 +814,29 @@ test "a farm whose parcels overlap in a taper is sent back" with scenarios {
     == Protected blocks today ==
     Block       Area  Parcels
     B1     16.000 ha  P
+    """)
+}
+
+test "a tapering gap gets a warning" with scenarios {
+  parcels = ["F 0 0 400 0 400 400 0 400 0 0", "P 400 0 800 0 800 400 400.12 400 400 0"]
+  rows = "F,applicant,\nP,protected,\n"
+  options = "--units meters"
+  check_report(parcels, rows, options, exit_code: 1, report: """
+    == Applications ==
+    Farm  Score       Area  Frontage      Block  If accepted
+    F       0.0  16.000 ha    0.00 m  16.000 ha  stands alone
+
+    == Sheet: F ==
+    Parcels             F
+    Area                16.000 ha
+    Boundary            1,600.00 m
+    Protected frontage  0.00 m
+    Block if accepted   16.000 ha, stands alone
+    Score               0.0
+    Warning             Parcels F and P just miss each other along 333.33 m (see --tolerance). The figures above may be wrong.
+
+    == Protected blocks today ==
+    Block       Area  Parcels
+    B1     15.998 ha  P
     """)
 }
