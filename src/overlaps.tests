@@ -1,6 +1,6 @@
 import math
 import random
-import ./shapes { tract }
+import ./shapes { drifting, tract }
 
 const field = "0,0 10,0 10,10 0,10"
 
@@ -131,30 +131,6 @@ test "two tapers side by side don't overlap, even if rounding gives them an edge
   ours = "0,0 0.023,0.007 0.106,0.03 1924.876,543.005 1903.743,612.994 0.063,0.02"
   theirs = "0,0 0.023,0.007 0.053,0.017 1903.743,612.994 1869.419,710.825 0.027,0.01"
   expect not overlap(ours, theirs)
-}
-
-// The corners of a straight side, with up to three spare ones anywhere along it, or with many.
-fn side(from: (F64, F64), to: (F64, F64), edit rng: random.Rng) -> List<(F64, F64)> {
-  count = [0, 0, 1, 3, 40][rng.below(5)]
-  var shares: List<F64> = [0.0, 1.0]
-  for _ in 0..count { shares.push(F64(rng.between(1, 199)) / 200.0) }
-  shares
-    .sorted_by(share => share)
-    .map(share => (from.0 + share * (to.0 - from.0), from.1 + share * (to.1 - from.1)))
-}
-
-fn turned(corners: [(F64, F64)], angle: F64) -> Tract {
-  (cos, sin) = (angle.cos(), angle.sin())
-  tract(corners.map(((x, y)) => "{x * cos - y * sin},{x * sin + y * cos}").join(" "))
-}
-
-// Their side runs into ours by the widths at its two ends. Both end on one line, at any slant.
-fn drifting(widths: (F64, F64), length: F64, angle: F64, edit rng: random.Rng) -> (Tract, Tract) {
-  slant = [0.0, rng.float() - 0.5][rng.below(2)]
-  ours = side((0.0, 0.0), (0.0, length), edit rng) + [(-30.0, length - 30.0 * slant), (-30.0, 0.0)]
-  theirs = side((-widths.0, 0.0), (-widths.1, length - widths.1 * slant), edit rng)
-    + [(30.0, length + 30.0 * slant), (30.0, 0.0)]
-  (turned(ours, angle), turned(theirs, angle))
 }
 
 test "two sides overlap just if they do by more than the tolerance, wherever their corners are" (

@@ -1,4 +1,5 @@
 // Shapes for the other tests.
+import random
 import ./gml { Feature, Polygon }
 import ./grid { Point }
 import ./rings { Ring }
@@ -40,4 +41,34 @@ pub fn polygon(outline: Str) -> Polygon {
 
 pub fn feature(id: Str, outline: Str) -> Feature {
   Feature { id, systems: [], shape: :drawn([polygon(outline)]) }
+}
+
+// The corners of a straight side, with up to three spare ones anywhere along it, or with many.
+fn side(from: (F64, F64), to: (F64, F64), edit rng: random.Rng) -> List<(F64, F64)> {
+  count = [0, 0, 1, 3, 40][rng.below(5)]
+  var shares: List<F64> = [0.0, 1.0]
+  for _ in 0..count { shares.push(F64(rng.between(1, 199)) / 200.0) }
+  shares
+    .sorted_by(share => share)
+    .map(share => (from.0 + share * (to.0 - from.0), from.1 + share * (to.1 - from.1)))
+}
+
+fn turned(corners: [(F64, F64)], angle: F64) -> Tract {
+  (cos, sin) = (angle.cos(), angle.sin())
+  tract(corners.map(((x, y)) => "{x * cos - y * sin},{x * sin + y * cos}").join(" "))
+}
+
+// The second tract's side runs into the first by the widths at its two ends, or leaves a gap where
+// they're negative. Both sides end on one line, at any slant.
+pub fn drifting(
+  widths: (F64, F64),
+  length: F64,
+  angle: F64,
+  edit rng: random.Rng,
+) -> (Tract, Tract) {
+  slant = [0.0, rng.float() - 0.5][rng.below(2)]
+  ours = side((0.0, 0.0), (0.0, length), edit rng) + [(-30.0, length - 30.0 * slant), (-30.0, 0.0)]
+  theirs = side((-widths.0, 0.0), (-widths.1, length - widths.1 * slant), edit rng)
+    + [(30.0, length + 30.0 * slant), (30.0, 0.0)]
+  (turned(ours, angle), turned(theirs, angle))
 }
