@@ -22,8 +22,8 @@ None.
 12. A sheet's boundary and the rims left out add up to its boundary without `--house-lot`, apart from
     rounding.
 13. `--house-lot` never lowers a farm's score.
-14. An overlap that's wider than the tolerance is reported, wherever the corners fall along the two
-    sides.
+14. An overlap that's wider than the tolerance, or a gap of up to 10 cm that costs a meter of border, is
+    reported wherever the corners fall along the two sides.
 
 ## Other rules
 ### Scores and borders
@@ -46,7 +46,9 @@ None.
 - An overlap that's no wider than the tolerance doesn't count, unless one outline copies the other.
   One that tapers is judged by its widest part.
 - A gap of up to 10 cm that costs a meter or more of border gets a warning, and isn't counted. That
-  includes the tip of a wedge, even if another parcel fills it.
+  includes the tip of a wedge, even if another parcel fills it. Its length is all along which two
+  pieces are at most 10 cm apart, on the shorter side, less any that counts as a border.
+- A contact that a wide tolerance takes for a corner isn't a gap, even if it's over a meter long.
 - For a farm that would be in several blocks, the summary and the ranking use the largest. Farms
   that tie on score and block are in order of name.
 - Blocks are numbered in the order of the roll, so a number may change when the roll does.

@@ -161,7 +161,7 @@ pub fn stretches_along(ours: Edge, other: Tract, tolerance: Tolerance) -> List<S
   stretches
 }
 
-fn stretches_between(tract: Tract, other: Tract, tolerance: Tolerance) -> List<Stretch> {
+pub fn stretches_between(tract: Tract, other: Tract, tolerance: Tolerance) -> List<Stretch> {
   claim every stretch: Stretch {
     result.has(stretch) == is_stretch_of(stretch, tract, other, tolerance)
   }
@@ -367,16 +367,3 @@ pub const narrow_gap = 100
 
 // How far apart two tracts may be, and still have a border or a narrow gap between them.
 pub fn reach(tolerance: Tolerance) -> Tolerance { max(tolerance, narrow_gap) }
-
-// The length of border, if it's a meter or more, that only a narrow gap keeps two tracts from
-// sharing. That usually means that the map is coarser than the tolerance.
-pub fn missed_length(tract: Tract, other: Tract, tolerance: Tolerance) -> Micrometers? {
-  // Most borders have no gap, and needn't be measured.
-  stretches = stretches_between(tract, other, reach(tolerance))
-  if stretches.all(stretch => lies_along_both(stretch, tolerance)) { return none }
-
-  possible = try Border.between(tract, other, reach(tolerance))
-  counted = Border.between(tract, other, tolerance).map(border => border.length) else 0
-  missed = possible.length - counted
-  if missed >= 1_000_000 { missed } else { none }
-}

@@ -1,4 +1,5 @@
 import random
+import ./gaps
 import ./rings { Ring }
 import ./shapes { tract }
 
@@ -134,18 +135,6 @@ test "rounding doesn't lose a border of short edges, or make one of a corner" (
   expect -3000 <= length - 8 * meter <= 3000 + 1415 * tolerance
 }
 
-test "only a narrow gap is a missed border" {
-  expect missed_length(tract(field), tract("10.1,0 20,0 20,10 10.1,10"), 2) == 10 * meter
-  other = each("10.2,0 20,0 20,10 10.2,10", "10,0 20,0 20,10 10,10", "10,10 20,10 20,20")
-  expect missed_length(tract(field), tract(other), 2) is none
-}
-
-test "only the part along a gap is missed, and only if that's a meter or more" {
-  stepped = "10,0 20,0 20,10 10.05,10 10.05,STEP 10,STEP"
-  expect missed_length(tract(field), tract(stepped.replace("STEP", "9")), 2) == meter
-  expect missed_length(tract(field), tract(stepped.replace("STEP", "9.001")), 2) is none
-}
-
 // A straight line at any slope, whose every step is on the grid. So rounding plays no part.
 data Course { x: Int, y: Int }
 
@@ -208,7 +197,7 @@ fn field_in_steps(x: F64, step: F64) -> Tract {
 test "a border that's drawn in short edges is found, and so is a gap along one" {
   expect measure(tract(field), field_in_steps(10.0, 0.05), tolerance: 20) == 2 * meter
   expect measure(tract(field), field_in_steps(10.0, 0.25), tolerance: 1000) == 10 * meter
-  expect missed_length(tract(field), field_in_steps(10.05, 0.25), 2) is not none
+  expect gaps.missed_length(tract(field), field_in_steps(10.05, 0.25), 2) is not none
 }
 
 test "many corners don't add up to a border" {

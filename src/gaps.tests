@@ -1,8 +1,6 @@
 import random
-import ./borders { Border, Tolerance, missed_length }
-import ./grid { Micrometers }
+import ./borders { Border }
 import ./shapes { drifting, tract }
-import ./tracts { Tract }
 
 const field = "0,0 10,0 10,10 0,10"
 const meter = 1_000_000
@@ -12,6 +10,18 @@ fn missed(a: Tract, b: Tract, tolerance: Tolerance = 2) -> Micrometers? {
   length = missed_length(a, b, tolerance)
   expect missed_length(b, a, tolerance) == length
   length
+}
+
+test "only a narrow gap is a missed border" {
+  expect missed_length(tract(field), tract("10.1,0 20,0 20,10 10.1,10"), 2) == 10 * meter
+  other = each("10.2,0 20,0 20,10 10.2,10", "10,0 20,0 20,10 10,10", "10,10 20,10 20,20")
+  expect missed_length(tract(field), tract(other), 2) is none
+}
+
+test "only the part along a gap is missed, and only if that's a meter or more" {
+  stepped = "10,0 20,0 20,10 10.05,10 10.05,STEP 10,STEP"
+  expect missed_length(tract(field), tract(stepped.replace("STEP", "9")), 2) == meter
+  expect missed_length(tract(field), tract(stepped.replace("STEP", "9.001")), 2) is none
 }
 
 test "a gap is missed as far as it's narrow and no border, wherever the corners are" (

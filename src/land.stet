@@ -1,6 +1,7 @@
 // A set of tracts, each with the id of its parcel, that can be searched by place.
 import ./adjacency { Adjacency }
 import ./borders { Tolerance }
+import ./gaps
 import ./grid { Micrometers, Point, TwiceArea }
 import ./groups { Pair, all_pairs }
 import ./overlaps
@@ -52,7 +53,7 @@ pub type Mismatch = overlap(Overlap) | gap(Gap)
 
 pub fn Plot.mismatch(self, other: Plot, tolerance: Tolerance) -> Mismatch? {
   if @overlap(other, tolerance) is some(overlap) { return :overlap(overlap) }
-  length = try borders.missed_length(@tract, other.tract, tolerance)
+  length = try gaps.missed_length(@tract, other.tract, tolerance)
   :gap(Gap { first: @parcel, second: other.parcel, length })
 }
 

@@ -142,6 +142,11 @@ pub fn Profile.part_behind(self, micrometers: i128) -> Span {
   part_beyond(@span, Profile.level(@span, -micrometers), self, 0)
 }
 
+// The part where it's at most so many micrometers out.
+pub fn Profile.part_within(self, micrometers: i128) -> Span {
+  part_beyond(@span, Profile.level(@span, micrometers), self, -1)
+}
+
 // Whether a line straight out from this far along our edge meets the other before the target.
 // `roadside` is our edge's own leeway. An edge that's within that is on our roadside, and one
 // that's within the tolerance of the target, as the target is of it, is on the far one.
