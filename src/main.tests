@@ -840,3 +840,45 @@ test "a tapering gap gets a warning" with scenarios {
     B1     15.998 ha  P
     """)
 }
+
+test "a parcel that lacks its last number is in the way" with scenarios {
+  parcels = [
+    "F 0 0 400 0 400 400 0 400 0 0",
+    "X 400 0 420 0 420 400 400 400 400",
+    "P 420 0 820 0 820 400 420 400 420 0",
+  ]
+  rows = "F,applicant,\nP,protected,\n"
+  options = "--units meters --road-width 30"
+  check_report(parcels, rows, options, exit_code: 0, report: """
+    == Applications ==
+    Farm  Score       Area  Frontage      Block  If accepted
+    F       0.0  16.000 ha    0.00 m  16.000 ha  stands alone
+
+    == Sheet: F ==
+    Parcels             F
+    Area                16.000 ha
+    Boundary            1,600.00 m
+    Protected frontage  0.00 m
+    Block if accepted   16.000 ha, stands alone
+    Score               0.0
+
+    == Protected blocks today ==
+    Block       Area  Parcels
+    B1     16.000 ha  P
+    """)
+}
+
+test "an applicant that lacks its last number is in the way, and is sent back" with scenarios {
+  parcels = [
+    "F 0 0 400 0 400 400 0 400 0 0",
+    "X 400 0 420 0 420 400 400 400 400",
+    "P 420 0 820 0 820 400 420 400 420 0",
+  ]
+  with_tool(() => {
+    write_file("map", map_of(parcels))
+    write_file("roll", "parcel,status\nF,applicant\nX,applicant\nP,protected\n")
+    run = run_command("map roll --units meters --road-width 30")
+    expect run.exit_code == 1 and not run.stdout.contains("across a road")
+    expect run.stdout.contains("The outline of parcel X has a position with a coordinate missing.")
+  })
+}
