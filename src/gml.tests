@@ -289,3 +289,28 @@ test "a faulty feature is an obstacle as far as it can be read" {
   expect contents.features[0].shape is :unreadable(_)
   expect contents.obstacles.flat_map(each => each.rings).filter(ring => ring.size > 0) == [triangle]
 }
+
+// Writes the numbers in one of GML's ways, with this many to a position.
+fn written(numbers: [Int], size: Size, way: Str) -> Text {
+  positions = numbers.chunks(size).map(position => position.map(number => "{number}"))
+  match way {
+    "posList" => {
+      "<g:posList srsDimension='{size}'>{positions.map(each => each.join(" ")).join(" ")}</g:posList>"
+    }
+    "coordinates" => property("g:coordinates", positions.map(each => each.join(",")).join(" "))
+    else => positions.map(each => property("g:pos", each.join(" "))).join("")
+  }
+}
+
+test "a ring that's cut short anywhere is an obstacle as far as it has whole positions" {
+  (way, size) = (each("posList", "coordinates", "pos"), each(2, 3))
+  count = each(0..=15)
+  ring = written(List.filled_by(count, number => number), size, way)
+  geometry = polygon(property("g:LinearRing", ring))
+  contents = read_contents(collection(member(geometry)), none, some([]))
+
+  // A position that's written by itself needs no height.
+  whole = if way == "posList" { count / size } else { (count + size - 2) / size }
+  expected = List.filled_by(2 * whole, at => F64(at / 2 * size + at % 2))
+  expect contents.obstacles == [Polygon { rings: [expected] }]
+}
