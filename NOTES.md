@@ -77,6 +77,8 @@ These apply only with `--road-width W`.
 - A faulty parcel is in the way as far as it can be read. Each ring is closed through the positions
   that can be read, with straight lines for arcs. All of its lines are in the way, and so is all that
   its outer rings go around, less the holes that can be read.
+- A `posList` with a number missing is in the way as far as its numbers make whole positions, taken in
+  order from the start. A hole with a number missing can't be read, so it isn't open ground.
 - A gap's warning is measured along the axes, and facing at right angles. So on a slant, a gap of 10
   to 14 cm may both get the warning and count as a road.
 

@@ -52,6 +52,11 @@ Open ground is ground in no parcel on the map, so **a stream, or a parcel that's
 like a road.** Every parcel is in the way, on the roll or not, and a faulty one as far as it can be
 read. If the county draws its roads as parcels, give them the status `road`.
 
+A ring that lacks only its last number is still in the way. But **the map can't say where a parcel lies
+if a number is missing earlier, its heights aren't declared, or none of its positions can be read.** Land
+may then count across that parcel, and its misread outline may hide a real road. If it's off the roll,
+there's no warning.
+
 Every polygon on the map is in the way, even one that isn't a parcel or has no id. So **a township's
 outline in the same file hides all of its roads,** with no warning. Take it out of the file, or list
 it as a `road`.

@@ -59,7 +59,9 @@ def read_position(words):
     return float(words[0]), float(words[1])
 
 
-def read_positions(element, dimension, read=read_position):
+def read_positions(element, dimension, is_sketch=False):
+    """A sketch passes over a position that can't be read, or that's cut short at the end of a list."""
+    read = partial(if_readable, read_position) if is_sketch else read_position
     name, text = gml_name(element), element.text or ""
     if name == "pos":
         return [read(text.split())]
@@ -70,9 +72,9 @@ def read_positions(element, dimension, read=read_position):
         if dimension not in ("2", "3"):
             raise Unreadable("has a dimension other than 2 or 3")
         words, size = text.split(), int(dimension)
-        if len(words) % size:
+        if len(words) % size and not is_sketch:
             raise Unreadable("has a position with a coordinate missing")
-        return [read(words[at : at + size]) for at in range(0, len(words), size)]
+        return [read(words[at : at + size]) for at in range(0, len(words) - size + 1, size)]
     if name == "coordinates":
         between_tuples, between_axes = element.get("ts", " "), element.get("cs") or ","
         decimal = element.get("decimal") or "."
@@ -179,7 +181,7 @@ def sketch_ring(ring, dimension):
     positions = []
     for element, dimension in walk(ring, dimension, LABEL_NAMES):
         if gml_name(element) in POSITION_NAMES:
-            positions += if_readable(read_positions, element, dimension, partial(if_readable, read_position))
+            positions += if_readable(partial(read_positions, is_sketch=True), element, dimension)
     return [axis for position in positions for axis in position]
 
 

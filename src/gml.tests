@@ -277,7 +277,8 @@ test "a faulty feature is an obstacle as far as it can be read" {
   arc = "<g:curveMember><g:Arc><g:posList>4 0 4 3.5 0 0</g:posList></g:Arc></g:curveMember>"
   geometry = each(
     known + "<g:surfaceMember xlink:href='#b'/>",
-    polygon(line("0 0 4")) + known,
+    polygon(line("4")) + known,
+    polygon(line("0 0 4 0 4 3.5 0 0 4")),
     polygon("<g:Ring>{line("0 0")}{arc}</g:Ring>"),
     polygon(line("0 0 4 0 4 nan 4 3.5 0 0")),
     polygon("<g:Ring>{line("0 0 4 0")}{line("4 3.5 0 0")}</g:Ring>"),
