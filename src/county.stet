@@ -22,7 +22,7 @@ pub type Problem =
 pub data Correction { parcel: Text, problem: Problem }
 
 // Some counties draw a parcel in several pieces as several features with one id.
-pub type County { shapes: Map<Text, List<Shape>>, unit: Unit }
+pub type County { shapes: Map<Text, List<Shape>>, pub readonly unit: Unit }
 
 pub spec fn County.shapes_of(self, parcel: Str) -> List<Shape> { @shapes.get(parcel) else [] }
 spec fn County.polygons_of(self, parcel: Str) -> List<Polygon> { polygons_in(@shapes_of(parcel)) }

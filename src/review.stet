@@ -4,8 +4,9 @@ import ./adjacency { Adjacency }
 import ./blocks { Link, Preserve, is_border_across }
 import ./borders { Tolerance }
 import ./county { Correction, County, plots_have_the_drawn_area }
+import ./figures
 import ./frontage { Frontage }
-import ./grid { Micrometers, TwiceArea }
+import ./grid { Micrometers, TwiceArea, Unit }
 import ./groups
 import ./house_lots { HouseLots }
 import ./land { Land, Mismatch }
@@ -207,6 +208,18 @@ spec fn applications_in(sheets: [Sheet], sent_back: [SentBack]) -> List<Applicat
   sheets.map(sheet => sheet.application) + sent_back.map(sheet => sheet.application)
 }
 
+// Whether a reader of the summary would find the first sheet rightly ahead of the second.
+spec fn Sheet.may_precede(self, other: Sheet, unit: Unit) -> Bool {
+  (score, other_score) = (@frontage.score(), other.frontage.score())
+  block = figures.rounded_area(@blocks.first()?.area else 0, unit)
+  other_block = figures.rounded_area(other.blocks.first()?.area else 0, unit)
+  score > other_score
+    or (score == other_score and block > other_block)
+    or (score == other_score
+      and block == other_block
+      and @application.farm <= other.application.farm)
+}
+
 pub fn Review.of(
   county: County,
   roll: Roll,
@@ -238,6 +251,11 @@ pub fn Review.of(
     county.draws(sheet.application.parcels, sheet.farm.plots)
       and sheet.lists_its_neighbors(result.preserve)
       and are_blocks_of(sheet.blocks, sheet.farm, result.preserve)
+  }
+
+  // Farms are ranked by their scores and blocks as they're printed, and then by name.
+  claim every at in 1..result.sheets.size {
+    result.sheets[at - 1].may_precede(result.sheets[at], county.unit)
   }
 
   // Land adjoins by the rules that were asked for.
