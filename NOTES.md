@@ -50,7 +50,7 @@ None.
   pieces are at most 10 cm apart, on the shorter side, less any that counts as a border.
 - A contact that a wide tolerance takes for a corner isn't a gap, even if it's over a meter long.
 - For a farm that would be in several blocks, the summary and the ranking use the largest. Farms
-  that tie on score and block are in order of name.
+  whose scores and blocks are printed alike are tied, and are in order of name.
 - Blocks are numbered in the order of the roll, so a number may change when the roll does.
 
 ### Roads

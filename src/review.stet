@@ -220,6 +220,15 @@ spec fn Sheet.may_precede(self, other: Sheet, unit: Unit) -> Bool {
       and @application.farm <= other.application.farm)
 }
 
+fn rank(edit sheets: List<Sheet>, unit: Unit) {
+  claim every at in 1..sheets.size { sheets[at - 1].may_precede(sheets[at], unit) }
+
+  sheets.sort_by(sheet => {
+    block = figures.rounded_area(sheet.blocks[0].area, unit)
+    (-sheet.frontage.score(), -block, sheet.application.farm[..])
+  })
+}
+
 pub fn Review.of(
   county: County,
   roll: Roll,
@@ -288,9 +297,7 @@ pub fn Review.of(
     sheets.push(assess(application, farm, preserve, applicants, lots))
   }
 
-  sheets.sort_by(
-    sheet => (-sheet.frontage.score(), -sheet.blocks[0].area, sheet.application.farm[..])
-  )
+  rank(edit sheets, county.unit)
   Review { sheets, sent_back, preserve, left_out }
 }
 
