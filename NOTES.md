@@ -113,8 +113,13 @@ These apply only with `--house-lot AREA`.
   polygon, makes its parcel faulty. Beside a polygon, a link in one of the county's own properties
   is taken not to be land.
 - A `posList` with heights needs `srsDimension` on it or its geometry. One on an envelope isn't used.
-- Outlines are checked after rounding, and exactly. A ring may not touch itself or double back. A
-  hole may touch other rings at single points, unless that cuts the land apart.
+- Outlines are checked after rounding. A ring may not touch itself or double back, and that's judged
+  exactly. A hole may touch other rings at single points, unless that cuts the land apart.
+- A hole whose corner is across another ring by no more than the tolerance only touches it there, and
+  the same goes for a corner of that ring which is across the hole. A hole that crosses by more, or
+  that also runs along that ring within the tolerance, is sent back.
+- A corner that stops short of a ring doesn't touch it. But in a piece that has a corner across, one
+  that's under 1 mm short does, so rounding can't excuse a crossing hole that cuts the land apart.
 - If any parcel of an application is faulty or isn't on the map, the whole application is sent back,
   with the first fault found in each such parcel.
 - A faulty or missing protected parcel is in no block, and every scored sheet warns of that.

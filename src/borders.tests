@@ -65,7 +65,7 @@ fn turned(corners: [(F64, F64)], angle: F64) -> Tract {
   })
 
   points.push(points[0])
-  Tract.of(Ring.of(points), [])
+  Tract.of(Ring.of(points), [], default_tolerance)
 }
 
 // A rectangle with spare corners along its sides, as its own surveyor might have drawn it.
@@ -165,7 +165,7 @@ fn Course.plot(
   }
 
   points.push(points[0])
-  Tract.of(Ring.of(points), [])
+  Tract.of(Ring.of(points), [], default_tolerance)
 }
 
 // From a fraction of the tolerance to many times it.

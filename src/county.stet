@@ -115,7 +115,7 @@ fn round_ring(positions: Positions, unit: Unit) -> Ring {
   Ring.of(points) catch defect { fail Problem.defect(defect) }
 }
 
-fn round_polygon(polygon: Polygon, unit: Unit) -> Tract {
+fn round_polygon(polygon: Polygon, unit: Unit, tolerance: Tolerance) -> Tract {
   claim if succeeds { is_drawn_as(result, polygon, unit) }
   claim if polygon.rings is [ring] and is_sound(ring, unit) { succeeds }
 
@@ -125,7 +125,7 @@ fn round_polygon(polygon: Polygon, unit: Unit) -> Tract {
   if holes.is_empty() { fail Problem.no_polygon }
 
   outer = holes.remove(0)
-  Tract.of(outer, holes) catch defect { fail Problem.defect(defect) }
+  Tract.of(outer, holes, tolerance) catch defect { fail Problem.defect(defect) }
 }
 
 spec fn is_drawn_as(tract: Tract, polygon: Polygon, unit: Unit) -> Bool {
@@ -159,7 +159,7 @@ pub fn County.plots_of(self, parcel: Str, tolerance: Tolerance) -> List<Plot> {
           @unit,
         )
 
-        plots.push(Plot { parcel, tract: round_polygon(polygon, @unit) })
+        plots.push(Plot { parcel, tract: round_polygon(polygon, @unit, tolerance) })
       }
     }
   }

@@ -1,5 +1,6 @@
 // Shapes for the other tests.
 import random
+import ./borders
 import ./gml { Feature, Polygon }
 import ./grid { Point }
 import ./rings { Ring }
@@ -27,7 +28,7 @@ pub fn tract(outline: Str) -> Tract {
   var holes = List<Ring>()
   for corners in outline.split('/') { holes.push(Ring.of(closed(corners))) }
   outer = holes.remove(0)
-  Tract.of(outer, holes)
+  Tract.of(outer, holes, borders.default_tolerance)
 }
 
 // It's written as for `tract`, and not checked.

@@ -1,10 +1,7 @@
 // Holes that touch other rings, on maps that have been rounded.
 import random
-import ./borders { Tolerance }
 import ./county { County }
 import ./defects { Flaw }
-import ./edges { Edge }
-import ./rings { Ring }
 import ./shapes { closed, feature }
 
 const field = "0,0 100,0 100,100 0,100"

@@ -1,10 +1,12 @@
 // A tract is one connected piece of land: an outer ring, less its holes.
 import graph
+import ./borders { Tolerance }
 import ./defects { Defect }
 import ./edges { Edge }
 import ./grid { Bounds, Point, TwiceArea, covers }
-import ./rings { Ring, edges_meeting, shoelace }
+import ./rings { Ring, Side, edges_meeting, shoelace }
 import ./spatial { Index }
+import ./touches { Pairing }
 
 part proofs/tracts
 
@@ -18,13 +20,25 @@ pub type Tract { pub readonly rings: List<Ring>, index: Index, whole: Bounds }
 
 // Rings may touch at single points, but a loop of such touches would fence off part of the land.
 // That also rules out a hole that crosses another ring at their corners, since it has to cross
-// back.
-fn check_contacts(rings: [Ring], index: Index) {
+// back. Returns the pairs of rings, both ways around, that touch where a corner is a little across.
+fn check_contacts(
+  rings: [Ring],
+  index: Index,
+  tolerance: Tolerance,
+  with_near_misses: Bool,
+) -> Set<(Size, Size)> {
   // Rings and touching points are the nodes of a graph, which mustn't have a cycle.
   var nodes = Map<Point, Size>(), links = Set<(Size, Point)>(), connected = graph.UnionFind()
+  var across = Set<(Size, Size)>()
   for hole in 1..rings.size {
     for other in index.meeting(index.items[hole]).filter(position => position < hole) {
-      for point in touching_points(rings[hole], rings[other]) {
+      wrong_side: Side = if other == 0 { :outside } else { :inside }
+      pairing = Pairing { hole: rings[hole], other: rings[other], wrong_side, tolerance }
+      var found = pairing.touches()
+      if found.is_across { across.extend([(hole, other), (other, hole)]) }
+      if with_near_misses { pairing.add_near_misses(edit found.points) }
+
+      for point in found.points {
         node = nodes.get_or_insert(point, rings.size + nodes.size)
         for ring in [hole, other] {
           if links.add((ring, point)) and not connected.union(ring, node) {
@@ -34,22 +48,8 @@ fn check_contacts(rings: [Ring], index: Index) {
       }
     }
   }
-}
 
-// Fails if the rings do more than touch.
-fn touching_points(hole: Ring, other: Ring) -> List<Point> {
-  var points = List<Point>()
-  for edge in hole.edges {
-    for nearby in other.edges_near(edge.bounds()) {
-      if edge.crosses(nearby) or edge.runs_along(nearby) {
-        fail Defect { flaw: :hole_crosses, near: edge.meeting_point(nearby) }
-      }
-
-      points.append(edge.contacts(nearby))
-    }
-  }
-
-  points
+  across
 }
 
 // The rings that have the point strictly inside them.
@@ -58,16 +58,23 @@ fn rings_around(rings: [Ring], index: Index, point: Point) -> List<Size> {
 }
 
 // Each hole has to be inside the outer ring and no other. Two rings touch once at most, so one end
-// or the other of any edge shows which side a hole is on.
-fn check_nesting(rings: [Ring], index: Index) {
-  for hole in rings[1..] {
-    edge = hole.edges[0]
-    around = rings_around(rings, index, edge.from) + rings_around(rings, index, edge.to)
-    if around.max() != 0 { fail Defect { flaw: :hole_outside, near: edge.from } }
+// or the other of any edge shows which side a hole is on. If a corner of one is across the other,
+// all the rest have been checked already.
+fn check_nesting(rings: [Ring], index: Index, across: Set<(Size, Size)>) {
+  var land = rings[0].signed_area.abs()
+  for hole in 1..rings.size {
+    edge = rings[hole].edges[0]
+    var around = rings_around(rings, index, edge.from) + rings_around(rings, index, edge.to)
+    around.retain(ring => not across.has((hole, ring)))
+    if across.has((hole, 0)) { around.push(0) }
+
+    // A wide tolerance could let holes cover all of a tiny tract.
+    land -= rings[hole].signed_area.abs()
+    if around.max() != 0 or land <= 0 { fail Defect { flaw: :hole_outside, near: edge.from } }
   }
 }
 
-pub fn Tract.of(take outer: Ring, take holes: List<Ring>) -> Tract {
+pub fn Tract.of(take outer: Ring, take holes: List<Ring>, tolerance: Tolerance) -> Tract {
   claim if succeeds {
     result.rings.map(ring => ring.edges) == [old outer.edges] + (old holes).map(hole => hole.edges)
   }
@@ -77,8 +84,15 @@ pub fn Tract.of(take outer: Ring, take holes: List<Ring>) -> Tract {
   var rings = holes
   rings.insert(0, outer)
   index = Index(rings.map(ring => ring.bounds()))
-  check_contacts(rings, index)
-  check_nesting(rings, index)
+  across = check_contacts(rings, index, tolerance, with_near_misses: false)
+
+  // If holes were drawn to cut the land apart, rounding may have put one corner across and left
+  // another short. A tract with no corner across is judged exactly.
+  if not across.is_empty() {
+    _ = check_contacts(rings, index, tolerance, with_near_misses: true)
+  }
+
+  check_nesting(rings, index, across)
 
   var whole = index.items[0]
   for item in index.items { whole = whole.joined(item) }
