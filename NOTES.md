@@ -118,6 +118,8 @@ These apply only with `--house-lot AREA`.
 - A hole whose corner is across another ring by no more than the tolerance only touches it there, and
   the same goes for a corner of that ring which is across the hole. A hole that crosses by more, or
   that also runs along that ring within the tolerance, is sent back.
+- If the nearest point of the grid would put a sound hole's corner across another ring, the corner is
+  rounded the other way. One that's drawn a millimeter or more across is measured where it's drawn.
 - A corner that stops short of a ring doesn't touch it. But in a piece that has a corner across, one
   that's under 1 mm short does, so rounding can't excuse a crossing hole that cuts the land apart.
 - If any parcel of an application is faulty or isn't on the map, the whole application is sent back,

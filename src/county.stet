@@ -115,7 +115,7 @@ fn round_ring(positions: Positions, unit: Unit) -> Ring {
   Ring.of(points) catch defect { fail Problem.defect(defect) }
 }
 
-fn round_polygon(polygon: Polygon, unit: Unit, tolerance: Tolerance) -> Tract {
+pub fn round_polygon(polygon: Polygon, unit: Unit, tolerance: Tolerance) -> Tract {
   claim if succeeds { is_drawn_as(result, polygon, unit) }
   claim if polygon.rings is [ring] and is_sound(ring, unit) { succeeds }
 

@@ -40,6 +40,6 @@ pub fn area(twice: TwiceArea, unit: Unit) -> Text {
 
 // A position as it would be written in the map's file.
 pub fn place(point: Point, unit: Unit) -> Text {
-  scale = F64(unit.count) / F64(unit.millimeters)
-  "({(F64(point.x) * scale).to_fixed(2)}, {(F64(point.y) * scale).to_fixed(2)})"
+  (x, y) = point.in_units(unit)
+  "({x.to_fixed(2)}, {y.to_fixed(2)})"
 }

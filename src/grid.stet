@@ -29,6 +29,23 @@ pub fn Point.nearest(x: F64, y: F64, unit: Unit) -> Point? {
   Point { x: try round_coordinate(x, unit), y: try round_coordinate(y, unit) }
 }
 
+// The points of the grid that a position on it could be rounded to, nearest first.
+pub fn Point.around(x: F64, y: F64, unit: Unit) -> List<Point> {
+  // A position that's within a micrometer of a grid line is on it.
+  step = 0.499 * F64(unit.count) / F64(unit.millimeters)
+  shifts = [(0.0, 0.0), (-step, -step), (-step, step), (step, -step), (step, step)]
+  shifts.filter_map(((right, up)) => Point.nearest(x + right, y + up, unit)).sorted_by(point => {
+    (east, north) = point.in_units(unit)
+    (east - x).powi(2) + (north - y).powi(2)
+  })
+}
+
+// The point as it would be written in the map's file.
+pub fn Point.in_units(self, unit: Unit) -> (F64, F64) {
+  scale = F64(unit.count) / F64(unit.millimeters)
+  (F64(@x) * scale, F64(@y) * scale)
+}
+
 pub fn Point.distance_to(self, other: Point) -> Micrometers {
   claim never panics
   claim 0 <= result <= 3000 * max_coordinate

@@ -9,6 +9,7 @@ import ./county { County }
 import ./gml { Contents }
 import ./grid { Unit }
 import ./house_lots { HouseLots, LotArea }
+import ./inward
 import ./obstacles { Obstacles }
 import ./report
 import ./review { Review }
@@ -85,7 +86,9 @@ fn read_map(options: Options, board: Roll) -> (County, Roads?) {
   roads = options.road_width.map(
     width => Roads(width, options.units, Obstacles(obstacles, options.units))
   )
-  (County(features, options.units), roads)
+  var rounded = features
+  inward.round_holes(edit rounded, options.units)
+  (County(rounded, options.units), roads)
 }
 
 fn read_review(options: Options) -> Review {

@@ -11,7 +11,12 @@ import ./touches { Pairing }
 part proofs/tracts
 
 // The first ring is the outer one, and the rest are holes.
-pub type Tract { pub readonly rings: List<Ring>, index: Index, whole: Bounds }
+pub type Tract {
+  pub readonly rings: List<Ring>,
+  pub readonly has_corner_across: Bool,
+  index: Index,
+  whole: Bounds,
+}
   claim @rings.size >= 1 and @index.items.size == @rings.size
   claim every at, ring in @rings {
     every edge in ring.edges { covers(@index.items[at], edge.bounds()) }
@@ -96,7 +101,7 @@ pub fn Tract.of(take outer: Ring, take holes: List<Ring>, tolerance: Tolerance) 
 
   var whole = index.items[0]
   for item in index.items { whole = whole.joined(item) }
-  Tract { rings, index, whole }
+  Tract { rings, has_corner_across: not across.is_empty(), index, whole }
 }
 
 // The outer ring's area less every hole's, whichever direction the rings were drawn in.
@@ -190,3 +195,9 @@ pub fn Tract.edges(self) -> List<Edge> {
 
 // Whether the point is in the tract's land. One that's on the line of a hole counts.
 pub fn Tract.surrounds(self, point: Point) -> Bool { rings_around(@rings, @index, point) == [0] }
+
+// Whether a corner of this hole would be across another ring, if it were at the point.
+pub fn Tract.is_across(self, hole: Size, point: Point) -> Bool {
+  @rings[0].side_of(point) == :outside
+    or rings_around(@rings, @index, point).any(ring => ring != 0 and ring != hole)
+}
