@@ -22,7 +22,7 @@ def box(left, bottom, width, height):
     return [(left, bottom), (left + width, bottom), (left + width, bottom + height), (left, bottom + height)]
 
 
-def report_of(title, parcels, *options):
+def report_of(title, parcels, *options, exit_code=0):
     """Takes (id, status, rings) for each parcel."""
     with open("map.gml", "w") as gml, open("roll.csv", "w") as roll:
         gml.write('<FeatureCollection xmlns="http://www.opengis.net/gml">\n')
@@ -36,9 +36,10 @@ def report_of(title, parcels, *options):
 
     start = time.monotonic()
     command = [os.environ["PROGRAM"], "map.gml", "roll.csv", "--units", "meters", *options]
-    report = subprocess.run(command, check=True, stdout=subprocess.PIPE, text=True, timeout=300).stdout
+    finished = subprocess.run(command, stdout=subprocess.PIPE, text=True, timeout=300)
+    assert finished.returncode == exit_code, f"{title}: exited with {finished.returncode}"
     print(f"{title}: {os.path.getsize('map.gml') >> 20} MB in {time.monotonic() - start:.1f} s")
-    return report
+    return finished.stdout
 
 
 def run(title, parcels, *options):
@@ -131,6 +132,33 @@ def many_house_lots(size):
         assert abs(got - wanted) <= 0.005 + 2 * edges * 0.00071, f"{row}: expected {wanted}, but got {got}"
 
 
+def long_taper(count):
+    """Two sides with many corners, which drift 15 cm apart or across each other."""
+    below = ("below", "protected", [[(count, -100)] + [(x, 0) for x in range(count, -1, -1)] + [(0, -100)]])
+
+    def warning(drift, *options):
+        side = [(x, drift * x / count) for x in [0, *(x + 0.4 for x in range(count)), count]]
+        above = ("above", "applicant", [[(0, 100)] + side + [(count, 100)]])
+        return report_of(f"a long taper of {drift} m", [below, above], *options, exit_code=1)
+
+    assert "Parcels above and below overlap" in warning(-0.15, "--tolerance", "100")
+
+    # The 10 cm are measured along the axes, and rounding may move each side by 0.71 mm.
+    report = warning(0.15)
+    missed, border = (
+        float(re.search(pattern, report)[1].replace(",", "")) for pattern in (r"along (\S+) m", r"(\S+) m with below")
+    )
+    assert abs((missed + border) * 0.15 / count - 0.1 * (COS + SIN)) <= 0.00142, missed
+
+
+def many_touching_holes(count):
+    """A farm with a corner of each hole on its boundary, so that rounding puts about half of them across."""
+    holes = [[(20 * n + 10, 0), (20 * n + 15, 10), (20 * n + 5, 10)] for n in range(count)]
+    sheets = run("many touching holes", [("farm", "applicant", [box(0, 0, 20 * count, 100)] + holes)])
+    boundary = 73 * count + 200
+    check("farm", sheets["farm"], [0.195 * count, 0, 0.195 * count], boundary, boundary)
+
+
 width = int(sys.argv[1]) if len(sys.argv) > 1 else 200
 brick_county(width)
 brick_county(width, 20, "--road-width", "20")
@@ -140,3 +168,5 @@ long_border(100_000, 2)
 long_border(100_000, 300)  # Now every edge is shorter than five tolerances.
 many_holes(60)
 many_house_lots(60)
+long_taper(20_000)
+many_touching_holes(10_000)
