@@ -1,7 +1,10 @@
 # Notes
 
 ## Open questions
-None.
+1. **Does a hole cut the land apart if one corner is a little across the boundary, and another stops
+   short of it by less than the tolerance?** Only if that's by under 1 mm. A wider neck of land is
+   accepted when no corner is across, so it is here too. On a map that's given to the centimeter, a
+   hole that was drawn to cut the land apart may be scored.
 
 ## Rules that must always hold
 1. Parcels that touch only at a corner are never neighbors, whatever wedge of open ground lies between
@@ -73,6 +76,8 @@ These apply only with `--road-width W`.
 - An outline that's within the tolerance of another's roadside is on that roadside, and neither hides
   the other. So a tax parcel doesn't hide an easement that's drawn on it, and a strip along a roadside
   is only in the way if it's wider than the tolerance. An outline that's farther behind is hidden.
+- That includes the first bit of a slanted side that runs back from a roadside. So a wider tolerance
+  can add a few times itself to the length across a road, at each such corner.
 - However wide the tolerance, the point halfway across a road has to be open ground.
 - A faulty parcel is in the way as far as it can be read. Each ring is closed through the positions
   that can be read, with straight lines for arcs. All of its lines are in the way, and so is all that

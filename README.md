@@ -32,7 +32,7 @@ application, and that column is optional. A road is never checked or reported, e
 |-|-|
 | `--units` | The map's unit: `meters`, `feet` or `survey-feet`. It's required, since a wrong guess would spoil every figure. Areas are in hectares for meters, and otherwise in acres. |
 | `--id-field NAME` | The property or attribute that has a parcel's id. The default is its `gml:id`, or else its `fid`. |
-| `--tolerance MM` | How far a corner may be from a line and still be on it. The default is 2. Use 20 for a map that's only given to the centimeter. A contact that reaches less than five times this, both east to west and north to south, is a corner. |
+| `--tolerance MM` | How far a corner may be from a line and still be on it. The default is 2. That goes for a roadside too, and for a hole's corner that's across its boundary. Use 20 for a map that's only given to the centimeter. A contact that reaches less than five times this, both east to west and north to south, is a corner. |
 | `--road-width W` | The widest road to look across, as a whole number from 1 to 150 in the map's units. Without it, only a shared border counts. |
 | `--house-lot AREA` | The largest hole to treat as a house lot, in the report's hectares or acres. It's from 0.001 to 100, with at most three decimal places. Without it, every hole's rim is boundary. |
 
@@ -46,7 +46,8 @@ cut from a farm's edge, or lies between two of its pieces, isn't a hole.
 open ground, more than 10 cm away and at most W plus the tolerance. Two pieces are neighbors across a
 road when each faces the other along at least W in all, unless they touch or overlap without sharing a
 border. Such neighbors join blocks and give frontage as a shared border does, and have a row of their
-own, such as `800.00 m with 101 in B1, across a road`. A road adds no area.
+own, such as `800.00 m with 101 in B1, across a road`. A road adds no area. An easement that's drawn on
+a tax parcel isn't hidden by it, so long as it's within the tolerance of the same roadside.
 
 Open ground is ground in no parcel on the map, so **a stream, or a parcel that's left off the map, looks
 like a road.** Every parcel is in the way, on the roll or not, and a faulty one as far as it can be
@@ -67,9 +68,9 @@ can't be used, and 3 if the report couldn't be written (or 141 if that's for a c
 **A very sharp wedge can count as a border.** That happens where it's narrower than the tolerance from
 one corner to another at least five tolerances on, since on the grid that looks just like a real
 border. So two parcels that meet at one point, at a slope of 1 in 1,000, are neighbors if either has a
-corner 1 m along the wedge, and there may be no warning. So are a line and a curve of radius 400 m
-that touches it, if the curve is drawn in 1 m edges. A border that ends in such a wedge is longer by
-that much, and a wider tolerance takes in blunter wedges.
+corner 1 m along the wedge. So are a line and a curve of radius 400 m that touches it, if the curve is
+drawn in 1 m edges. A border that ends in such a wedge is longer by that much, and a wider tolerance
+takes in blunter wedges. There's a warning only if they're at most 10 cm apart for another meter.
 
 Time and memory go by the number of corners. A map of 40,000 four-sided parcels, half of them on the
 roll, takes about two seconds, and one of a million took 60 to 85 seconds and 830 MB. A roll of 22,500
@@ -87,7 +88,8 @@ seconds and 1.2 GB.
 ## What's proved
 The proofs begin with the features and the roll as they've been read, and end with the sheets'
 figures before they're printed. They're about outlines as they are on the grid, and say nothing of a
-run that crashes. Many are in one place, as the claims of `Review.of` in src/review.stet.
+run that crashes. Rounding a hole's corner inward, where the nearest point of the grid is across another
+ring, comes before them and is only tested. Many are in one place, as the claims of `Review.of` in src/review.stet.
 
 **Finding which land is across a road is mostly only tested.** The rules about neighbors and blocks
 are proved for whatever land is found to be across one, rightly or not.
@@ -138,21 +140,27 @@ are proved for whatever land is found to be across one, rightly or not.
   out add up to the boundary without the option, the frontage is the same, and the score is never
   lower. Reading AREA, passing it on to each sheet, and that the rest of a report is unchanged are only
   tested.
+- **Ranking.** Scored farms are in order of score, then of their largest block's area as the report
+  rounds it, and then of name. That rounding, and printing them in that order, are only tested.
 
 ## What's only tested
 The rest is only tested: reading GML (in Python, in a sandbox) and the roll, which parcels are roads or
 in the way, rounding, an edge's length and the distance along it, overlaps and gaps, the list of a
-block's parcels, ranking, the report's text and the exit code.
+block's parcels, the report's text and the exit code.
 
 - Whole reviews are compared with a model that counts tiles, on generated counties with holes, several
   pieces, slanted lines, corners in the middle of a neighbor's edge, and outlines that cross
   themselves, with and without house lots (src/sheets.tests).
 - Whole reviews with roads are compared with a model that walks over cells, on generated towns with
   overlaps, roads and parcels off the roll (src/lanes.tests). Facing is compared with single lines of
-  sight, between triangles at any angle and past faulty outlines (src/roads.tests).
+  sight, between triangles at any angle and tolerance and past faulty outlines, and with known answers
+  for easements on either side of a road (src/roads.tests).
 - Borders are compared with known lengths at any tolerance, with edges from a millimeter long, at
   many slopes, across gaps and after rounding (src/borders.tests).
 - Overlaps are compared with known answers for triangles, squares and sharp slices of a pie
-  (src/overlaps.tests and src/review.tests).
+  (src/overlaps.tests and src/review.tests). So are overlaps and gaps between two sides that drift, at
+  any angle and tolerance and with spare corners anywhere (src/overlaps.tests and src/gaps.tests).
+- Farms whose holes touch in every way are turned and rounded. The sound ones have to stay sound, and
+  the faulty ones whose rings then cross have to be sent back (src/touches.tests).
 - The built program is run on large maps with known answers, which are turned at an angle
   (test/large.py).
