@@ -1,27 +1,25 @@
 // A hole's corner that's drawn on another ring may be nearest to a point of the grid that's across
 // it. This rounds such a corner the other way, so that the hole is measured within its land.
+import ./borders { Tolerance }
 import ./county
 import ./gml { Feature, Polygon }
 import ./grid { Point, Unit }
 
-// Rounding moves a corner and a line apart by no more than this.
-const rounding = 1
-
-pub fn round_holes(edit features: [Feature], unit: Unit) {
+pub fn round_holes(edit features: [Feature], unit: Unit, tolerance: Tolerance) {
   for edit feature in features {
     if edit feature.shape is :drawn(polygons) {
       for edit polygon in polygons {
-        if rounded_inward(polygon, unit) is some(moved) { polygon = moved }
+        if rounded_inward(polygon, unit, tolerance) is some(moved) { polygon = moved }
       }
     }
   }
 }
 
-// Returns none unless a corner moves and the polygon is sound both ways, so this never hides a
+// Returns none unless a corner is across and the polygon is sound both ways, so this never hides a
 // fault or makes one.
-fn rounded_inward(polygon: Polygon, unit: Unit) -> Polygon? {
+fn rounded_inward(polygon: Polygon, unit: Unit, tolerance: Tolerance) -> Polygon? {
   if polygon.rings.size < 2 { return none }
-  tract = county.round_polygon(polygon, unit, rounding) catch _ { return none }
+  tract = county.round_polygon(polygon, unit, tolerance) catch _ { return none }
   if not tract.has_corner_across { return none }
 
   var moved = copy polygon
@@ -35,6 +33,6 @@ fn rounded_inward(polygon: Polygon, unit: Unit) -> Polygon? {
     }
   }
 
-  _ = county.round_polygon(moved, unit, rounding) catch _ { return none }
+  _ = county.round_polygon(moved, unit, tolerance) catch _ { return none }
   moved
 }

@@ -87,7 +87,7 @@ fn read_map(options: Options, board: Roll) -> (County, Roads?) {
     width => Roads(width, options.units, Obstacles(obstacles, options.units))
   )
   var rounded = features
-  inward.round_holes(edit rounded, options.units)
+  inward.round_holes(edit rounded, options.units, options.tolerance)
   (County(rounded, options.units), roads)
 }
 

@@ -10,7 +10,8 @@ import ./touches { Pairing }
 
 part proofs/tracts
 
-// The first ring is the outer one, and the rest are holes.
+// The first ring is the outer one, and the rest are holes. `has_corner_across` says whether any two
+// of them only touch thanks to the tolerance.
 pub type Tract {
   pub readonly rings: List<Ring>,
   pub readonly has_corner_across: Bool,
