@@ -86,10 +86,11 @@ two minutes and 1.8 GB.
 seconds and 1.2 GB.
 
 ## What's proved
-The proofs begin with the features and the roll as they've been read, and end with the sheets'
-figures before they're printed. They're about outlines as they are on the grid, and say nothing of a
-run that crashes. Rounding a hole's corner inward, where the nearest point of the grid is across another
-ring, comes before them and is only tested. Many are in one place, as the claims of `Review.of` in src/review.stet.
+The proofs begin with the features and the roll as they've been read, and end with the sheets' figures
+before they're printed. They're about outlines as they are on the grid, and say nothing of a run that
+crashes. Rounding a hole's corner inward, where the nearest point of the grid is across another ring,
+comes before them and is only tested. Many are in one place, as the claims of `Review.of` in
+src/review.stet.
 
 **Finding which land is across a road is mostly only tested.** The rules about neighbors and blocks
 are proved for whatever land is found to be across one, rightly or not.
@@ -116,12 +117,13 @@ are proved for whatever land is found to be across one, rightly or not.
   which way an edge faces.
 - **Across a road.** Looking from one edge to another, no part counts that's 10 cm away or less, that's
   farther than the width plus the tolerance, or that's behind an edge found between them, unless that
-  edge is within the tolerance of either roadside. No outline is both on a border with a piece and across a road from it. Two pieces are neighbors
-  across a road only if each is found to face the other along the width, to the millimeter, and they
-  share a border or aren't found to touch. The other steps are only tested: converting W from the
-  map's units, measuring the distance and the tolerance between edges, finding the parcels in the way, finding that pieces touch,
-  and putting the edges' parts together. So it isn't proved of whole parcels that they never count
-  through another parcel or from too far away, or that they always count when they should.
+  edge is within the tolerance of either roadside. No outline is both on a border with a piece and
+  across a road from it. Two pieces are neighbors across a road only if each is found to face the other
+  along the width, to the millimeter, and they share a border or aren't found to touch. The other steps
+  are only tested: converting W from the map's units, measuring the distance and the tolerance between
+  edges, finding the parcels in the way, finding that pieces touch, and putting the edges' parts
+  together. So it isn't proved of whole parcels that they never count through another parcel or from
+  too far away, or that they always count when they should.
 - **Either side.** Whichever of two pieces of land is taken first, they have a border of the same
   length, or none, and the same goes for a road between them.
 - **Neighbors** are pieces that share a border or are across a road. A sheet lists every protected
