@@ -99,3 +99,17 @@ test "a map in Mercator is refused, wherever and however it says so" with scenar
     expect run_command(usual).stderr.contains("the map is in Mercator")
   })
 }
+
+test "a map whose polygons are in Web Mercator gives no report" with scenarios {
+  parcels = [
+    "P -8400000 4870000 -8399600 4870000 -8399600 4870400 -8400000 4870400 -8400000 4870000",
+    "F -8399600 4870000 -8399200 4870000 -8399200 4870400 -8399600 4870400 -8399600 4870000",
+  ]
+  with_tool(() => {
+    write_file("map", map_of(parcels).replace("<Polygon>", "<Polygon srsName='EPSG:3857'>"))
+    write_file("roll", "parcel,status,farm\nP,protected,\nF,applicant,\n")
+    expect run_command("map roll --units meters") == refusal(
+      "map: the map is in Mercator, which stretches areas. Export it in a local flat system, such as State Plane or UTM"
+    )
+  })
+}

@@ -274,3 +274,53 @@ test "frontage is on the farm's side of a road, and a row has the shorter side" 
     B1     12.000 ha  101
     """)
 }
+
+// The road between West and P is R1 on the map, and R7 on the roll.
+test "the width is the least length that counts, and a mistyped road stays in the way"
+    with scenarios {
+  parcels = [
+    "P 0 0 400 0 400 400 0 400 0 0",
+    "Long 420 0 620 0 620 101 420 101 420 0",
+    "Short 420 200 620 200 620 300 420 300 420 200",
+    "R1 -20 0 0 0 0 400 -20 400 -20 0",
+    "West -220 0 -20 0 -20 400 -220 400 -220 0",
+  ]
+  rows = "P,protected,\nLong,applicant,\nShort,applicant,\nWest,applicant,\nR7,road,\n"
+  options = "--units meters --road-width 101"
+  check_report(parcels, rows, options, exit_code: 0, report: """
+    == Applications ==
+    Farm   Score      Area  Frontage      Block  If accepted
+    Long    16.8  2.020 ha  101.00 m  18.020 ha  enlarges B1
+    West     0.0  8.000 ha    0.00 m   8.000 ha  stands alone
+    Short    0.0  2.000 ha    0.00 m   2.000 ha  stands alone
+
+    == Sheet: Long ==
+    Parcels             Long
+    Area                2.020 ha
+    Boundary            602.00 m
+    Protected frontage  101.00 m
+                        101.00 m with P in B1, across a road
+    Block if accepted   18.020 ha, enlarges B1 (now 16.000 ha)
+    Score               16.8
+
+    == Sheet: West ==
+    Parcels             West
+    Area                8.000 ha
+    Boundary            1,200.00 m
+    Protected frontage  0.00 m
+    Block if accepted   8.000 ha, stands alone
+    Score               0.0
+
+    == Sheet: Short ==
+    Parcels             Short
+    Area                2.000 ha
+    Boundary            600.00 m
+    Protected frontage  0.00 m
+    Block if accepted   2.000 ha, stands alone
+    Score               0.0
+
+    == Protected blocks today ==
+    Block       Area  Parcels
+    B1     16.000 ha  P
+    """)
+}
