@@ -63,6 +63,11 @@ pub fn Bounds.between(a: Point, b: Point) -> Bounds {
   Bounds { left: min(a.x, b.x), bottom: min(a.y, b.y), right: max(a.x, b.x), top: max(a.y, b.y) }
 }
 
+// The square that reaches this far from the point on both axes.
+pub fn Bounds.around(point: Point, margin: Int) -> Bounds {
+  Bounds.between(point, point).grown(margin)
+}
+
 pub fn Bounds.meets(self, other: Bounds) -> Bool {
   @left <= other.right and other.left <= @right and @bottom <= other.top and other.bottom <= @top
 }

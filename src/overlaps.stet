@@ -2,7 +2,7 @@
 import ./borders { Tolerance }
 import ./contacts
 import ./edges { Edge }
-import ./grid { Bounds, Coordinate, Point }
+import ./grid { Coordinate, Point }
 import ./sight { Profile }
 import ./tracts { Tract }
 
@@ -78,15 +78,15 @@ fn find_between(
 
   // A taper may be too wide only at its very end, so the probe stays back from that.
   is_taper = runs_with(theirs.reversed(), ours)
-    and not edges_at(corner, tract, tolerance).any(edge => runs_with(edge, ours))
+    and not tract.edges_at(corner, tolerance).any(edge => runs_with(edge, ours))
   inset = max((wide.to - wide.from) / 2, if is_taper { Int(leeway) } else { 0 })
   probe = profile.halfway(ours, if profile.slope < 0 { wide.to - inset } else { wide.from + inset })
 
   // A taper's two sides have been measured. Any other edge that's near the probe narrows the
   // overlap.
   margin = tolerance.ceil_div(2)
-  is_clear = edges_at(probe, tract, margin).all(edge => is_taper and runs_with(edge, ours))
-    and edges_at(probe, other, margin)
+  is_clear = tract.edges_at(probe, margin).all(edge => is_taper and runs_with(edge, ours))
+    and other.edges_at(probe, margin)
       .all(edge => is_taper and (runs_with(edge, theirs) or edge.runs_along(ours)))
   if not (is_clear and tract.surrounds(probe) and other.surrounds(probe)) { return none }
 
@@ -109,7 +109,7 @@ fn is_past(corner: Point, edge: Edge, tolerance: Tolerance) -> Bool {
 fn is_sliver(line: Edge, ours: Edge, tract: Tract, other: Tract, tolerance: Tolerance) -> Bool {
   middle = halfway(line.from, line.to)
   margin = probe_margin(tolerance)
-  (our_sides, their_sides) = (edges_at(middle, tract, margin), edges_at(middle, other, margin))
+  (our_sides, their_sides) = (tract.edges_at(middle, margin), other.edges_at(middle, margin))
   is_copy = Set.of(our_sides) == Set.of(their_sides)
   not is_copy and (our_sides + their_sides).any(side => side.opposes(ours))
 }
@@ -144,14 +144,7 @@ fn probe_beside(edge: Edge, tolerance: Tolerance) -> Point? {
 }
 
 fn is_well_inside(point: Point, tract: Tract, tolerance: Tolerance) -> Bool {
-  margin = probe_margin(tolerance)
-  nearby = tract.edges_near(Bounds.between(point, point).grown(margin))
-  not nearby.any(edge => edge.is_near(point, margin)) and tract.surrounds(point)
-}
-
-fn edges_at(point: Point, tract: Tract, margin: Int) -> List<Edge> {
-  nearby = tract.edges_near(Bounds.between(point, point).grown(margin))
-  nearby.filter(edge => edge.is_near(point, margin))
+  not tract.has_edge_at(point, probe_margin(tolerance)) and tract.surrounds(point)
 }
 
 // A probe is rounded onto the grid too.

@@ -142,6 +142,16 @@ pub spec fn edges_meeting(edges: [Edge], target: Bounds) -> List<Edge> {
   edges.filter(edge => edge.bounds().meets(target))
 }
 
+// The edges that pass within the margin of the point.
+pub fn Ring.edges_at(self, point: Point, margin: Int) -> List<Edge> {
+  @edges_near(Bounds.around(point, margin)).filter(edge => edge.is_near(point, margin))
+}
+
+// Whether there's such an edge. It stops at the first, since a wide margin may take in thousands.
+pub fn Ring.has_edge_at(self, point: Point, margin: Int) -> Bool {
+  @index.meeting(Bounds.around(point, margin)).any(at => @edges[at].is_near(point, margin))
+}
+
 pub type Side = inside | on_line | outside
 
 // Counts how often a ray that goes right from the point crosses the ring.

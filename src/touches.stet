@@ -68,14 +68,8 @@ fn Pairing.corners_across(self) -> List<Point> {
     + @corners_by_hole().filter(corner => @hole.side_of(corner) == :inside)
 }
 
-fn edges_at(point: Point, ring: Ring, margin: Int) -> List<Edge> {
-  ring.edges_near(Bounds.between(point, point).grown(margin))
-    .filter(edge => edge.is_near(point, margin))
-}
-
 fn Pairing.is_on_both(self, point: Point) -> Bool {
-  not edges_at(point, @hole, @tolerance).is_empty()
-    and not edges_at(point, @other, @tolerance).is_empty()
+  @hole.has_edge_at(point, @tolerance) and @other.has_edge_at(point, @tolerance)
 }
 
 // Whether the rings share what would be a border, if they were two parcels.
@@ -94,7 +88,7 @@ fn Pairing.are_one_spot(self, a: Point, b: Point) -> Bool {
 
 // Whether the corner is under a millimeter from the ring, as rounding may leave one that was on it.
 fn just_misses(corner: Point, ring: Ring) -> Bool {
-  edges_at(corner, ring, 1).any(edge => edge.turn(corner).abs() < edge.width() + edge.height())
+  ring.edges_at(corner, 1).any(edge => edge.turn(corner).abs() < edge.width() + edge.height())
 }
 
 // Adds each other place where a corner of one ring just misses the other.

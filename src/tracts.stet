@@ -194,6 +194,18 @@ pub fn Tract.edges(self) -> List<Edge> {
   @edges_near(@bounds())
 }
 
+// The edges that pass within the margin of the point, with the land on their left.
+pub fn Tract.edges_at(self, point: Point, margin: Int) -> List<Edge> {
+  @index.meeting(Bounds.around(point, margin)).flat_map(position => {
+    ring = @rings[position]
+    ring.edges_at(point, margin).map(edge => turned(edge, position, ring))
+  })
+}
+
+pub fn Tract.has_edge_at(self, point: Point, margin: Int) -> Bool {
+  @index.meeting(Bounds.around(point, margin)).any(at => @rings[at].has_edge_at(point, margin))
+}
+
 // Whether the point is in the tract's land. One that's on the line of a hole counts.
 pub fn Tract.surrounds(self, point: Point) -> Bool { rings_around(@rings, @index, point) == [0] }
 

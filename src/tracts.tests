@@ -23,6 +23,18 @@ test "a hole isn't the tract's land" {
   expect points("5,5 2,2 11,2").map(each => holed.surrounds(each)) == [true, false, false]
 }
 
+test "the edges at a point are those within the margin, on any ring" {
+  holed = tract("{field} / 5,0.004 6,2 4,2")
+  (margin, count) = each((1, 0), (2, 3))
+  found = holed.edges_at(point("5,0.002"), margin)
+  expect found.size == count and found.all(edge => holed.edges().has(edge))
+  expect holed.has_edge_at(point("5,0.002"), margin) == (count > 0)
+
+  // This is within the bounds of one of the hole's edges, but isn't near it.
+  expect holed.edges_at(point("5.9,0.5"), margin).is_empty()
+  expect not holed.has_edge_at(point("5.9,0.5"), margin)
+}
+
 test "rings may touch at a point" {
   expect tract("{field} / 5,0 6,2 4,2").area() == 98 * square_meter
   expect tract("{field} / 2,2 4,2 4,4 / 4,4 6,4 6,6").area() == 96 * square_meter
