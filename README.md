@@ -163,6 +163,6 @@ block's parcels, the report's text and the exit code.
   (src/overlaps.tests and src/review.tests). So are overlaps and gaps between two sides that drift, at
   any angle and tolerance and with spare corners anywhere (src/overlaps.tests and src/gaps.tests).
 - Farms whose holes touch in every way are turned and rounded. The sound ones have to stay sound, and
-  the faulty ones whose rings then cross have to be sent back (src/touches.tests).
+  the faulty ones whose rings then cross have to be sent back (src/holes.tests).
 - The built program is run on large maps with known answers, which are turned at an angle
   (test/large.py).

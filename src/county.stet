@@ -96,7 +96,7 @@ pub fn County.new(take features: List<Feature>, unit: Unit) -> County {
   County { shapes, unit }
 }
 
-fn round_ring(positions: Positions, unit: Unit) -> Ring {
+pub fn round_ring(positions: Positions, unit: Unit) -> Ring {
   claim succeeds == is_sound(positions, unit)
   claim if succeeds { result.edges == edges_along(corners(positions, unit)) }
 

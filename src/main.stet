@@ -8,8 +8,8 @@ import ./borders { Tolerance }
 import ./county { County }
 import ./gml { Contents }
 import ./grid { Unit }
+import ./holes
 import ./house_lots { HouseLots, LotArea }
-import ./inward
 import ./obstacles { Obstacles }
 import ./report
 import ./review { Review }
@@ -86,8 +86,7 @@ fn read_map(options: Options, board: Roll) -> (County, Roads?) {
   roads = options.road_width.map(
     width => Roads(width, options.units, Obstacles(obstacles, options.units))
   )
-  var rounded = features
-  inward.round_holes(edit rounded, options.units, options.tolerance)
+  rounded = holes.round_inward(features, options.units, options.tolerance)
   (County(rounded, options.units), roads)
 }
 

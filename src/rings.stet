@@ -169,3 +169,8 @@ pub fn Ring.side_of(self, point: Point) -> Side {
 
   if is_inside { :inside } else { :outside }
 }
+
+// The positions of the rings that have the point strictly inside them. The index has their bounds.
+pub fn rings_around(rings: [Ring], index: Index, point: Point) -> List<Size> {
+  index.meeting(Bounds.between(point, point)).filter(ring => rings[ring].side_of(point) == :inside)
+}

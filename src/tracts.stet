@@ -1,85 +1,22 @@
 // A tract is one connected piece of land: an outer ring, less its holes.
-import graph
 import ./borders { Tolerance }
-import ./defects { Defect }
 import ./edges { Edge }
 import ./grid { Bounds, Point, TwiceArea, covers }
-import ./rings { Ring, Side, edges_meeting, shoelace }
+import ./holes { Layout }
+import ./rings { Ring, edges_meeting, rings_around, shoelace }
 import ./spatial { Index }
-import ./touches { Pairing }
 
 part proofs/tracts
 
-// The first ring is the outer one, and the rest are holes. `has_corner_across` says whether any two
-// of them only touch thanks to the tolerance.
-pub type Tract {
-  pub readonly rings: List<Ring>,
-  pub readonly has_corner_across: Bool,
-  index: Index,
-  whole: Bounds,
-}
+// The first ring is the outer one, and the rest are holes.
+pub type Tract { pub readonly rings: List<Ring>, index: Index, whole: Bounds }
   claim @rings.size >= 1 and @index.items.size == @rings.size
   claim every at, ring in @rings {
     every edge in ring.edges { covers(@index.items[at], edge.bounds()) }
   }
   claim every item in @index.items { covers(@whole, item) }
 
-// Rings may touch at single points, but a loop of such touches would fence off part of the land.
-// That also rules out a hole that crosses another ring at their corners, since it has to cross
-// back. Returns the pairs of rings, both ways around, that touch where a corner is a little across.
-fn check_contacts(
-  rings: [Ring],
-  index: Index,
-  tolerance: Tolerance,
-  with_near_misses: Bool,
-) -> Set<(Size, Size)> {
-  // Rings and touching points are the nodes of a graph, which mustn't have a cycle.
-  var nodes = Map<Point, Size>(), links = Set<(Size, Point)>(), connected = graph.UnionFind()
-  var across = Set<(Size, Size)>()
-  for hole in 1..rings.size {
-    for other in index.meeting(index.items[hole]).filter(position => position < hole) {
-      wrong_side: Side = if other == 0 { :outside } else { :inside }
-      pairing = Pairing { hole: rings[hole], other: rings[other], wrong_side, tolerance }
-      var found = pairing.touches()
-      if found.is_across { across.extend([(hole, other), (other, hole)]) }
-      if with_near_misses { pairing.add_near_misses(edit found.points) }
-
-      for point in found.points {
-        node = nodes.get_or_insert(point, rings.size + nodes.size)
-        for ring in [hole, other] {
-          if links.add((ring, point)) and not connected.union(ring, node) {
-            fail Defect { flaw: :hole_divides, near: point }
-          }
-        }
-      }
-    }
-  }
-
-  across
-}
-
-// The rings that have the point strictly inside them.
-fn rings_around(rings: [Ring], index: Index, point: Point) -> List<Size> {
-  index.meeting(Bounds.between(point, point)).filter(ring => rings[ring].side_of(point) == :inside)
-}
-
-// Each hole has to be inside the outer ring and no other. Two rings touch once at most, so one end
-// or the other of any edge shows which side a hole is on. If a corner of one is across the other,
-// all the rest have been checked already.
-fn check_nesting(rings: [Ring], index: Index, across: Set<(Size, Size)>) {
-  var land = rings[0].signed_area.abs()
-  for hole in 1..rings.size {
-    edge = rings[hole].edges[0]
-    var around = rings_around(rings, index, edge.from) + rings_around(rings, index, edge.to)
-    around.retain(ring => not across.has((hole, ring)))
-    if across.has((hole, 0)) { around.push(0) }
-
-    // A wide tolerance could let holes cover all of a tiny tract.
-    land -= rings[hole].signed_area.abs()
-    if around.max() != 0 or land <= 0 { fail Defect { flaw: :hole_outside, near: edge.from } }
-  }
-}
-
+// Fails with a Defect unless the holes follow the rules in holes.stet.
 pub fn Tract.of(take outer: Ring, take holes: List<Ring>, tolerance: Tolerance) -> Tract {
   claim if succeeds {
     result.rings.map(ring => ring.edges) == [old outer.edges] + (old holes).map(hole => hole.edges)
@@ -90,19 +27,11 @@ pub fn Tract.of(take outer: Ring, take holes: List<Ring>, tolerance: Tolerance) 
   var rings = holes
   rings.insert(0, outer)
   index = Index(rings.map(ring => ring.bounds()))
-  across = check_contacts(rings, index, tolerance, with_near_misses: false)
-
-  // If holes were drawn to cut the land apart, rounding may have put one corner across and left
-  // another short. A tract with no corner across is judged exactly.
-  if not across.is_empty() {
-    _ = check_contacts(rings, index, tolerance, with_near_misses: true)
-  }
-
-  check_nesting(rings, index, across)
+  _ = Layout { rings, index, tolerance }.check()
 
   var whole = index.items[0]
   for item in index.items { whole = whole.joined(item) }
-  Tract { rings, has_corner_across: not across.is_empty(), index, whole }
+  Tract { rings, index, whole }
 }
 
 // The outer ring's area less every hole's, whichever direction the rings were drawn in.
@@ -208,9 +137,3 @@ pub fn Tract.has_edge_at(self, point: Point, margin: Int) -> Bool {
 
 // Whether the point is in the tract's land. One that's on the line of a hole counts.
 pub fn Tract.surrounds(self, point: Point) -> Bool { rings_around(@rings, @index, point) == [0] }
-
-// Whether a corner of this hole would be across another ring, if it were at the point.
-pub fn Tract.is_across(self, hole: Size, point: Point) -> Bool {
-  @rings[0].side_of(point) == :outside
-    or rings_around(@rings, @index, point).any(ring => ring != 0 and ring != hole)
-}

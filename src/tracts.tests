@@ -35,33 +35,6 @@ test "the edges at a point are those within the margin, on any ring" {
   expect not holed.has_edge_at(point("5.9,0.5"), margin)
 }
 
-test "rings may touch at a point" {
-  expect tract("{field} / 5,0 6,2 4,2").area() == 98 * square_meter
-  expect tract("{field} / 2,2 4,2 4,4 / 4,4 6,4 6,6").area() == 96 * square_meter
-  expect tract("{field} / 5,0 4,2 3,2 / 5,0 7,2 6,2").area() == 98 * square_meter
-}
-
-test "a hole may not cross or follow another ring" {
-  holes = each("8,4 12,4 12,6 8,6", "2,0 4,0 4,2", "2,2 5,2 5,5 / 3,1 4,1 4,6", field)
-  expect tract("{field} / {holes}") fails Defect { flaw: :hole_crosses, .. }
-}
-
-test "holes may not cut the land apart, or pass out through their corners" {
-  holes = each("5,0 6,5 5,10 4,5", "5,0 6,3 5,5 / 5,5 6,7 5,10", "8,5 10,4 12,5 10,6")
-  expect tract("{field} / {holes}") fails Defect { flaw: :hole_divides, .. }
-}
-
-test "a hole has to be within the land" {
-  holes = each(
-    "20,20 22,20 22,22",
-    "10,5 12,4 12,6",
-    "-1,-1 11,-1 11,11 -1,11",
-    "1,1 9,1 9,9 1,9 / 4,4 5,4 5,5",
-    "1,1 5,4 4,5 / 1,1 9,1 9,9 1,9",
-  )
-  expect tract("{field} / {holes}") fails Defect { flaw: :hole_outside, .. }
-}
-
 type Cell = Int where 0 <= it < 49
 
 test "whatever holes are accepted, some land is left" (holes: List<[Cell; 3]>) {

@@ -1,10 +1,38 @@
-// Holes that touch other rings, on maps that have been rounded.
 import random
 import ./county { County }
 import ./defects { Flaw }
-import ./shapes { closed, feature }
+import ./shapes { closed, feature, tract }
 
 const field = "0,0 100,0 100,100 0,100"
+const small_field = "0,0 10,0 10,10 0,10"
+const square_meter = 2_000_000
+
+test "rings may touch at a point" {
+  expect tract("{small_field} / 5,0 6,2 4,2").area() == 98 * square_meter
+  expect tract("{small_field} / 2,2 4,2 4,4 / 4,4 6,4 6,6").area() == 96 * square_meter
+  expect tract("{small_field} / 5,0 4,2 3,2 / 5,0 7,2 6,2").area() == 98 * square_meter
+}
+
+test "a hole may not cross or follow another ring" {
+  holes = each("8,4 12,4 12,6 8,6", "2,0 4,0 4,2", "2,2 5,2 5,5 / 3,1 4,1 4,6", small_field)
+  expect tract("{small_field} / {holes}") fails Defect { flaw: :hole_crosses, .. }
+}
+
+test "holes may not cut the land apart, or pass out through their corners" {
+  holes = each("5,0 6,5 5,10 4,5", "5,0 6,3 5,5 / 5,5 6,7 5,10", "8,5 10,4 12,5 10,6")
+  expect tract("{small_field} / {holes}") fails Defect { flaw: :hole_divides, .. }
+}
+
+test "a hole has to be within the land" {
+  holes = each(
+    "20,20 22,20 22,22",
+    "10,5 12,4 12,6",
+    "-1,-1 11,-1 11,11 -1,11",
+    "1,1 9,1 9,9 1,9 / 4,4 5,4 5,5",
+    "1,1 5,4 4,5 / 1,1 9,1 9,9 1,9",
+  )
+  expect tract("{small_field} / {holes}") fails Defect { flaw: :hole_outside, .. }
+}
 
 fn flaw_of(outline: Str, tolerance: Tolerance) -> Flaw? {
   county = County([feature("1", outline)], :meters)
@@ -127,4 +155,42 @@ test "whatever holes are accepted, some land is left" (holes: List<[Cell; 4]>) {
   })
 
   _ = flaw_of("0,0 1,0 1,1 0,1" + corners.map(hole => " /{hole}").join(""), 1000)
+}
+
+// The line from (0, 0) to (100, 30) passes through (50.001, 15.0003).
+const slanted_field = "0,0 100,30 100,100 0,100"
+
+// The corners of that field's hole, once they're on the grid.
+fn rounded(hole: [F64]) -> List<Point> {
+  var polygon = shapes.polygon(slanted_field)
+  polygon.rings.push(copy hole + hole[..2])
+  drawn = Feature { id: "1", systems: [], shape: :drawn([polygon]) }
+  features = round_inward([drawn], :meters, borders.default_tolerance)
+  :drawn([after]) = features[0].shape else panic("it's still one polygon")
+  expect after.rings[0] == polygon.rings[0]
+  after.rings[1].chunks(2).filter_map(position => Point.nearest(position[0], position[1], :meters))
+}
+
+test "a corner that's drawn on the boundary is rounded to the inside of it" {
+  expect rounded([50.001, 15.0003, 60.0, 50.0, 40.0, 50.0]) == closed("50.001,15.001 60,50 40,50")
+}
+
+test "any other corner goes to the nearest point" {
+  (x, y, nearest) = each(
+    (50.002, 15.0006, "50.002,15.001"),
+    (50.001, 15.0012, "50.001,15.001"),
+    (50.0, 14.999, "50,14.999"),
+    (50.0, 14.9, "50,14.9"),
+  )
+  expect rounded([x, y, 60.0, 50.0, 40.0, 50.0]) == closed("{nearest} 60,50 40,50")
+}
+
+test "a faulty hole isn't moved" {
+  (rest, corners) = each(
+    ([60.0, 50.0, 50.0, 100.0, 40.0, 50.0], "60,50 50,100 40,50"),
+    ([60.0, 50.0, 60.0, 40.0, 40.0, 50.0], "60,50 60,40 40,50"),
+    ([80.0, 24.002, 40.0, 50.0], "80,24.002 40,50"),  // It runs along, within the tolerance.
+  )
+  drawn: List<F64> = [50.001, 15.0003]
+  expect rounded(drawn + rest) == closed("50.001,15 {corners}")
 }
