@@ -3,7 +3,7 @@ import ./adjacency { Adjacency }
 import ./borders { Border, Tolerance }
 import ./grid { TwiceArea }
 import ./groups { Groups, Pair, are_connected, nodes_in }
-import ./land { Land, Mismatch, Plot, all_borders, area_at, is_border }
+import ./land { Land, Mismatch, Plot, neighbor_pairs, area_at, is_neighbor_pair }
 import ./roads { Crossing }
 import ./tracts { Tract }
 
@@ -22,13 +22,13 @@ pub type Preserve {
 }
   claim @block_of.size == @land.plots.size and every block in @block_of { block < @blocks.size }
   // Two plots are in one block just if a chain of neighbors connects them.
-  claim follows_borders(@block_of, @land.plots, @adjacency)
+  claim follows_neighbors(@block_of, @land.plots, @adjacency)
   claim every at, block in @blocks { block.area == area_at(@land.plots, nodes_in(@block_of, at)) }
 
-spec fn follows_borders(block_of: [Size], plots: [Plot], adjacency: Adjacency) -> Bool {
+spec fn follows_neighbors(block_of: [Size], plots: [Plot], adjacency: Adjacency) -> Bool {
   every a in 0..block_of.size {
     every b in 0..block_of.size {
-      (block_of[a] == block_of[b]) == are_connected(all_borders(plots, adjacency), a, b)
+      (block_of[a] == block_of[b]) == are_connected(neighbor_pairs(plots, adjacency), a, b)
     }
   }
 }
@@ -38,7 +38,7 @@ pub data Link { ours: Size, theirs: Size, border: Border?, crossing: Crossing? }
   where border is not none or crossing is not none
 
 fn Link.of(ours: Size, tract: Tract, theirs: Size, other: Tract, adjacency: Adjacency) -> Link? {
-  claim (result is not none) == adjacency.joins(tract, other)
+  claim (result is not none) == adjacency.are_neighbors(tract, other)
   claim if result is some(link) { link.ours == ours and link.theirs == theirs }
 
   border = Border.between(tract, other, adjacency.tolerance)
@@ -49,10 +49,15 @@ fn Link.of(ours: Size, tract: Tract, theirs: Size, other: Tract, adjacency: Adja
 pub fn Link.pair(self) -> Pair { Pair { first: @ours, second: @theirs } }
 
 // Whether a plot of the land and a plot of the other, at these positions, are neighbors.
-pub spec fn is_border_across(land: Land, other: Land, pair: Pair, adjacency: Adjacency) -> Bool {
+pub spec fn is_neighbor_pair_between(
+  land: Land,
+  other: Land,
+  pair: Pair,
+  adjacency: Adjacency,
+) -> Bool {
   land.plots.get(pair.first) is some(ours)
     and other.plots.get(pair.second) is some(theirs)
-    and adjacency.joins(ours.tract, theirs.tract)
+    and adjacency.are_neighbors(ours.tract, theirs.tract)
 }
 
 spec fn pairs_of(links: [Link]) -> List<Pair> { links.map(link => link.pair()) }
@@ -60,7 +65,7 @@ spec fn pairs_of(links: [Link]) -> List<Pair> { links.map(link => link.pair()) }
 pub spec fn are_links_within(links: [Link], land: Land, adjacency: Adjacency) -> Bool {
   every pair: Pair {
     pairs_of(links).has(pair)
-      == (pair.first < pair.second and is_border(land.plots, pair, adjacency))
+      == (pair.first < pair.second and is_neighbor_pair(land.plots, pair, adjacency))
   }
 }
 
@@ -71,7 +76,7 @@ pub spec fn are_links_between(
   adjacency: Adjacency,
 ) -> Bool {
   every pair: Pair {
-    pairs_of(links).has(pair) == is_border_across(land, other, pair, adjacency)
+    pairs_of(links).has(pair) == is_neighbor_pair_between(land, other, pair, adjacency)
   }
 }
 
@@ -84,7 +89,7 @@ pub fn links_within(land: Land, adjacency: Adjacency) -> List<Link> {
   for done, pair in close {
     invariant every each: Pair {
       pairs_of(links).has(each)
-        == (close[..done].has(each) and is_border(land.plots, each, adjacency))
+        == (close[..done].has(each) and is_neighbor_pair(land.plots, each, adjacency))
     }
 
     (ours, theirs) = (pair.first, pair.second)
@@ -103,14 +108,14 @@ pub fn links_between(land: Land, other: Land, adjacency: Adjacency) -> List<Link
   for ours, plot in land.plots {
     invariant every pair: Pair {
       pairs_of(links).has(pair)
-        == (pair.first < ours and is_border_across(land, other, pair, adjacency))
+        == (pair.first < ours and is_neighbor_pair_between(land, other, pair, adjacency))
     }
 
     close = other.close_to(plot.tract, adjacency)
     for done, theirs in close {
       invariant every pair: Pair {
         pairs_of(links).has(pair)
-          == (is_border_across(land, other, pair, adjacency)
+          == (is_neighbor_pair_between(land, other, pair, adjacency)
             and (pair.first < ours
               or (pair.first == ours and any at in close[..done] { at == pair.second })))
       }
@@ -125,13 +130,14 @@ pub fn links_between(land: Land, other: Land, adjacency: Adjacency) -> List<Link
 
 fn group_plots(land: Land, adjacency: Adjacency) -> Groups {
   claim result.group_of.size == land.plots.size
-  claim follows_borders(result.group_of, land.plots, adjacency)
+  claim follows_neighbors(result.group_of, land.plots, adjacency)
 
   close = land.close_pairs(adjacency)
   var joined = List<Pair>()
   for done, pair in close {
     invariant every each: Pair {
-      joined.has(each) == (close[..done].has(each) and is_border(land.plots, each, adjacency))
+      joined.has(each)
+        == (close[..done].has(each) and is_neighbor_pair(land.plots, each, adjacency))
     }
 
     (first, second) = (land.plots[pair.first].tract, land.plots[pair.second].tract)
@@ -140,7 +146,7 @@ fn group_plots(land: Land, adjacency: Adjacency) -> Groups {
 
   prove every a in 0..land.plots.size {
     every b in 0..land.plots.size {
-      are_connected(joined, a, b) == are_connected(all_borders(land.plots, adjacency), a, b)
+      are_connected(joined, a, b) == are_connected(neighbor_pairs(land.plots, adjacency), a, b)
     }
   } by {
     one_way_is_enough(joined, land.plots, adjacency, a, b)

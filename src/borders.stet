@@ -120,8 +120,8 @@ spec fn is_line_of(line: Edge, tract: Tract, other: Tract, tolerance: Tolerance)
   }
 }
 
-// Tracts are neighbors if the lines that they share have a run that's more than a corner.
-pub spec fn are_neighbors(tract: Tract, other: Tract, tolerance: Tolerance) -> Bool {
+// Tracts share a border if their common lines have a run that's more than a corner.
+pub spec fn share_a_border(tract: Tract, other: Tract, tolerance: Tolerance) -> Bool {
   opaque
 
   any lines: List<Edge> {
@@ -191,7 +191,7 @@ fn make_a_border(stretches: [Stretch], tolerance: Tolerance) -> Bool {
 
 // This is quicker than measuring the border.
 pub fn have_a_border(tract: Tract, other: Tract, tolerance: Tolerance) -> Bool {
-  claim result == are_neighbors(tract, other, tolerance)
+  claim result == share_a_border(tract, other, tolerance)
 
   stretches = stretches_between(tract, other, tolerance)
   proof decided_by_all_stretches(stretches, tract, other, tolerance)
@@ -262,9 +262,9 @@ fn measure_side(tract: Tract, other: Tract, tolerance: Tolerance) -> Micrometers
   length
 }
 
-// Returns none unless the tracts are neighbors.
+// Returns none unless the tracts share a border.
 pub fn Border.between(tract: Tract, other: Tract, tolerance: Tolerance) -> Border? {
-  claim (result is not none) == are_neighbors(tract, other, tolerance)
+  claim (result is not none) == share_a_border(tract, other, tolerance)
   claim if result is some(border) { border.length == border_length(tract, other, tolerance) }
 
   // No stretch is missed, and none is made up.
@@ -282,8 +282,8 @@ pub fn Border.between(tract: Tract, other: Tract, tolerance: Tolerance) -> Borde
   Border { stretches, length, tolerance }
 }
 
-pub proof fn neighbors_from_either_side(a: Tract, b: Tract, tolerance: Tolerance) {
-  claim are_neighbors(a, b, tolerance) == are_neighbors(b, a, tolerance)
+pub proof fn border_from_either_side(a: Tract, b: Tract, tolerance: Tolerance) {
+  claim share_a_border(a, b, tolerance) == share_a_border(b, a, tolerance)
 
   prove every ours: Edge {
     every theirs: Edge {
@@ -298,8 +298,8 @@ pub proof fn neighbors_from_either_side(a: Tract, b: Tract, tolerance: Tolerance
   }
 }
 
-pub proof fn neighbors_are_close(a: Tract, b: Tract, tolerance: Tolerance) {
-  claim if are_neighbors(a, b, tolerance) { grid.are_within(a.bounds(), b.bounds(), tolerance) }
+pub proof fn bordering_tracts_are_close(a: Tract, b: Tract, tolerance: Tolerance) {
+  claim if share_a_border(a, b, tolerance) { grid.are_within(a.bounds(), b.bounds(), tolerance) }
 
   prove every line: Edge {
     if is_line_of(line, a, b, tolerance) { grid.are_within(a.bounds(), b.bounds(), tolerance) }
@@ -310,12 +310,12 @@ pub proof fn neighbors_are_close(a: Tract, b: Tract, tolerance: Tolerance) {
 pub proof fn same_length_from_either_side(a: Tract, b: Tract, tolerance: Tolerance) {
   claim Border.between(a, b, tolerance)?.length == Border.between(b, a, tolerance)?.length
 
-  neighbors_from_either_side(a, b, tolerance)
+  border_from_either_side(a, b, tolerance)
 }
 
 // Take any two points that are both on an edge of each tract, wherever those edges' corners are.
-// All of the edge between them is counted, and if they're five tolerances apart, the tracts are
-// neighbors.
+// All of the edge between them is counted, and if they're five tolerances apart, the tracts share
+// a border.
 pub proof fn counts_in_full(
   a: Tract,
   b: Tract,
@@ -330,7 +330,7 @@ pub proof fn counts_in_full(
     spans.is_covered(spans_beside(ours, b, tolerance), at)
   }
 
-  claim if max(piece.width(), piece.height()) >= 5 * tolerance { are_neighbors(a, b, tolerance) }
+  claim if max(piece.width(), piece.height()) >= 5 * tolerance { share_a_border(a, b, tolerance) }
 
   common_line_has(ours, theirs, piece, tolerance)
   if shared_line(ours, theirs, tolerance) is some(line) {
@@ -344,14 +344,14 @@ pub proof fn counts_in_full(
 spec fn is_part_of(piece: Edge, edge: Edge) -> Bool { edge.has(piece.from) and edge.has(piece.to) }
 
 // If the only place where two outlines come within the tolerance of one point is a spot less than
-// five tolerances across, the tracts aren't neighbors.
+// five tolerances across, the tracts share no border.
 pub proof fn a_corner_is_no_border(a: Tract, b: Tract, spot: Bounds, tolerance: Tolerance) {
   require spot.right - spot.left < 5 * tolerance, spot.top - spot.bottom < 5 * tolerance
   require every point: Point {
     if is_on(a, point, tolerance) and is_on(b, point, tolerance) { spot.has(point) }
   }
 
-  claim not are_neighbors(a, b, tolerance)
+  claim not share_a_border(a, b, tolerance)
 
   prove every line: Edge {
     if is_line_of(line, a, b, tolerance) { spot.has(line.from) and spot.has(line.to) }

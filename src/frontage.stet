@@ -6,7 +6,7 @@ import ./edges { Edge }
 import ./grid { Micrometers }
 import ./house_lots { HouseLots }
 import ./land { Land }
-import ./roads { Side }
+import ./roads { FacingOutline }
 import ./spans { Span, count_covered, covered_length }
 import ./tracts { Tract, turned_ring }
 
@@ -21,22 +21,16 @@ pub type Frontage {
   claim 0 <= @protected <= @boundary
   claim @lot_rims >= 0
 
-fn Frontage.add_edge(
-  edit self,
-  length: Size,
-  internal: [Span],
-  bordered: [Span],
-  is_lot_rim: Bool,
-) {
+fn Frontage.add_edge(edit self, length: Size, internal: [Span], fronted: [Span], is_lot_rim: Bool) {
   // However often a part of the edge is marked, it counts once.
   claim @boundary + @lot_rims
     == old @boundary + old @lot_rims + length - count_covered(internal, length)
   claim @protected - old @protected
-    == count_covered(copy internal + bordered, length) - count_covered(internal, length)
+    == count_covered(copy internal + fronted, length) - count_covered(internal, length)
   claim @lot_rims - old @lot_rims
-    == if is_lot_rim { length - count_covered(copy internal + bordered, length) } else { 0 }
+    == if is_lot_rim { length - count_covered(copy internal + fronted, length) } else { 0 }
 
-  both = copy internal + bordered
+  both = copy internal + fronted
   hidden = covered_length(internal, length)
   marked = covered_length(both, length)
 
@@ -51,34 +45,34 @@ fn mark(edit marks: Map<Edge, List<Span>>, edge: Edge, line: Edge) {
   marks.get_or_insert(edge, []).push(Span.along(edge, line))
 }
 
-fn mark_side(edit marks: Map<Edge, List<Span>>, side: Side) {
-  for facing in side.facings { marks.get_or_insert(facing.edge, []).extend(facing.spans) }
+fn mark_facing(edit marks: Map<Edge, List<Span>>, outline: FacingOutline) {
+  for facing in outline.facings { marks.get_or_insert(facing.edge, []).extend(facing.spans) }
 }
 
 // The parts of a farm's edges that are beside its own land, and those beside protected land.
-data Marks { internal: Map<Edge, List<Span>>, bordered: Map<Edge, List<Span>> }
+data Marks { internal: Map<Edge, List<Span>>, fronted: Map<Edge, List<Span>> }
 
 fn Marks.of(inner: [Link], outer: [Link]) -> Marks {
-  var internal = Map<Edge, List<Span>>(), bordered = Map<Edge, List<Span>>()
+  var internal = Map<Edge, List<Span>>(), fronted = Map<Edge, List<Span>>()
   for stretch in inner.flat_map(link => link.border?.stretches else []) {
     mark(edit internal, stretch.ours, stretch.line)
     mark(edit internal, stretch.theirs, stretch.line)
   }
 
   for stretch in outer.flat_map(link => link.border?.stretches else []) {
-    mark(edit bordered, stretch.ours, stretch.line)
+    mark(edit fronted, stretch.ours, stretch.line)
   }
 
   for crossing in inner.filter_map(link => link.crossing) {
-    mark_side(edit internal, crossing.ours)
-    mark_side(edit internal, crossing.theirs)
+    mark_facing(edit internal, crossing.ours)
+    mark_facing(edit internal, crossing.theirs)
   }
 
   for crossing in outer.filter_map(link => link.crossing) {
-    mark_side(edit bordered, crossing.ours)
+    mark_facing(edit fronted, crossing.ours)
   }
 
-  Marks { internal, bordered }
+  Marks { internal, fronted }
 }
 
 // How much of the edge isn't beside the farm's own land.
@@ -88,7 +82,7 @@ spec fn Marks.exposed(self, edge: Edge) -> Int {
 
 // How much of it isn't beside protected land either.
 spec fn Marks.unmarked(self, edge: Edge) -> Int {
-  both = (@internal.get(edge) else []) + (@bordered.get(edge) else [])
+  both = (@internal.get(edge) else []) + (@fronted.get(edge) else [])
   edge.length() - count_covered(both, edge.length())
 }
 
@@ -102,8 +96,8 @@ fn Frontage.add_ring(edit self, ring: [Edge], marks: Marks, is_lot_rim: Bool) {
   claim @lot_rims == old @lot_rims + if is_lot_rim { unmarked } else { 0 }
 
   for edge in ring {
-    (internal, bordered) = (marks.internal.get(edge) else [], marks.bordered.get(edge) else [])
-    @add_edge(Size(edge.length()), internal, bordered, is_lot_rim)
+    (internal, fronted) = (marks.internal.get(edge) else [], marks.fronted.get(edge) else [])
+    @add_edge(Size(edge.length()), internal, fronted, is_lot_rim)
   }
 }
 
@@ -157,7 +151,7 @@ pub fn Frontage.of(farm: Land, inner: [Link], outer: [Link], lots: HouseLots?) -
 
 pub type Score = Decimal(1)
 
-// The percentage of the boundary that borders protected land.
+// The percentage of the boundary that's protected frontage.
 pub fn Frontage.score(self) -> Score {
   claim 0 <= result <= 100
   claim if @protected == 0 { result == 0 }

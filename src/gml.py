@@ -294,6 +294,6 @@ class Reader:
             if self.is_in_collection() and local_name(element.tag) == "boundedBy":
                 self.envelope_systems[self.open_elements[-1]] = envelope_system(self.open_elements[-1])
         elif self.open_elements:
-            # Forget what has been read, so that memory doesn't grow with the file.
+            # Forget the XML that has been read, so that it doesn't pile up in memory.
             self.envelope_systems.pop(element, None)
             self.open_elements[-1].remove(element)

@@ -16,7 +16,8 @@ pub data Contents { features: List<Feature>, obstacles: List<Polygon> }
 
 pub data BadXml { message: Text }
 
-// Takes a file a piece at a time, so that a county's whole map is never in memory.
+// Takes a file a piece at a time, and forgets each feature's XML once it's read. It keeps just the
+// wanted features, unless obstacles are read. Then every outline but the roads' is in memory.
 pub foreign type Reader
 
 pub port Gml {

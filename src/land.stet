@@ -14,19 +14,19 @@ pub type Land { pub readonly plots: List<Plot>, index: Index }
   claim @index.items == @plots.map(plot => plot.tract.bounds())
 
 // Whether the plots at these positions are neighbors, along a border or across a road.
-pub spec fn is_border(plots: [Plot], pair: Pair, adjacency: Adjacency) -> Bool {
+pub spec fn is_neighbor_pair(plots: [Plot], pair: Pair, adjacency: Adjacency) -> Bool {
   plots.get(pair.first) is some(first)
     and plots.get(pair.second) is some(second)
-    and adjacency.joins(first.tract, second.tract)
+    and adjacency.are_neighbors(first.tract, second.tract)
 }
 
 // What comparing every plot with every other would find.
-pub spec fn all_borders(plots: [Plot], adjacency: Adjacency) -> List<Pair> {
+pub spec fn neighbor_pairs(plots: [Plot], adjacency: Adjacency) -> List<Pair> {
   claim if plots.size <= 1 << 56 {
-    every pair: Pair { result.has(pair) == is_border(plots, pair, adjacency) }
+    every pair: Pair { result.has(pair) == is_neighbor_pair(plots, pair, adjacency) }
   }
 
-  all_pairs(Size.of(plots.size) else 0).filter(pair => is_border(plots, pair, adjacency))
+  all_pairs(Size.of(plots.size) else 0).filter(pair => is_neighbor_pair(plots, pair, adjacency))
 }
 
 // The area of the plots at these positions, without their holes.
@@ -74,15 +74,15 @@ pub fn Land.area(self) -> TwiceArea {
 pub fn Land.close_to(self, tract: Tract, adjacency: Adjacency) -> List<Size> {
   claim every at in result { at < @plots.size }
   claim every at, plot in @plots {
-    if adjacency.joins(tract, plot.tract) { result.has(at) }
+    if adjacency.are_neighbors(tract, plot.tract) { result.has(at) }
   }
 
   prove every at, plot in @plots {
-    if adjacency.joins(tract, plot.tract) {
+    if adjacency.are_neighbors(tract, plot.tract) {
       grid.are_within(tract.bounds(), @index.items[at], adjacency.reach())
     }
   } by {
-    adjacency.joined_are_close(tract, plot.tract)
+    adjacency.neighbors_are_close(tract, plot.tract)
   }
 
   @index.meeting(tract.bounds().grown(adjacency.reach())).sorted()
@@ -92,13 +92,13 @@ pub fn Land.close_to(self, tract: Tract, adjacency: Adjacency) -> List<Size> {
 pub fn Land.close_pairs(self, adjacency: Adjacency) -> List<Pair> {
   claim every pair in result { 0 <= pair.first < pair.second < @plots.size }
   claim every pair: Pair {
-    if pair.first < pair.second and is_border(@plots, pair, adjacency) { result.has(pair) }
+    if pair.first < pair.second and is_neighbor_pair(@plots, pair, adjacency) { result.has(pair) }
   }
 
   var pairs = List<Pair>()
   for first, plot in @plots {
     invariant every pair: Pair {
-      if pair.first < min(first, pair.second) and is_border(@plots, pair, adjacency) {
+      if pair.first < min(first, pair.second) and is_neighbor_pair(@plots, pair, adjacency) {
         pairs.has(pair)
       }
     }

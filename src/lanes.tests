@@ -123,7 +123,7 @@ fn Town.check_sheet(self, sheet: Sheet, protected: [Lot]) {
     ("{other.id}", false, meter * own.sum(lot => border(lot, other).size)),
     ("{other.id}", true, meter * own.sum(lot => @roadside(lot, other).size)),
   ])
-  expect sheet.neighbors.map(row => (row.parcel, row.is_across_road, Int(row.border))).sorted()
+  expect sheet.neighbors.map(row => (row.parcel, row.is_across_road, Int(row.length))).sorted()
     == rows.filter(row => row.2 > 0).sorted()
 
   created = @blocks(own + protected).filter(block => block.any(lot => own.has(lot)))

@@ -47,8 +47,8 @@ fn read_roll(file: cli.File) -> Roll {
 }
 
 fn read_contents(options: Options, board: Roll) -> Contents {
-  open_ground = options.road_width.map(_ => board.roads)
-  var parser = gml.Reader.open(options.id_field, board.parcels(), open_ground)
+  road_ids = options.road_width.map(_ => board.roads)
+  var parser = gml.Reader.open(options.id_field, board.parcels(), road_ids)
   var input = io.reader(options.map.path())
   while input.next() is some(chunk) { parser.feed(chunk) }
   parser.finish()

@@ -7,13 +7,13 @@ import ./grid { Point }
 
 // Cells are two steps wide, so that their centers are on whole steps too.
 pub data Spot { x: Int, y: Int }
-pub data Side { from: Spot, to: Spot }
+pub data TileSide { from: Spot, to: Spot }
 
 // Its sides run counterclockwise.
-pub data Tile { sides: List<Side>, parcel: Int }
+pub data Tile { sides: List<TileSide>, parcel: Int }
 
 // `across` and `up` are how many millimeters a step on each axis moves on the map.
-pub data Mosaic { tiles: List<Tile>, tile_of: Map<Side, Int>, across: Spot, up: Spot }
+pub data Mosaic { tiles: List<Tile>, tile_of: Map<TileSide, Int>, across: Spot, up: Spot }
 
 pub const parcel_count = 9
 const width = 5
@@ -38,7 +38,7 @@ fn random_dab(edit rng: random.Rng) -> Dab {
 }
 
 pub fn Mosaic.random(edit rng: random.Rng) -> Mosaic {
-  var dabs = List<Dab>(), tiles = List<Tile>(), tile_of = Map<Side, Int>()
+  var dabs = List<Dab>(), tiles = List<Tile>(), tile_of = Map<TileSide, Int>()
   for _ in 0..rng.between(4, 24) { dabs.push(random_dab(edit rng)) }
   ground = rng.below(parcel_count)
   for cell in 0..width * width {
@@ -50,7 +50,7 @@ pub fn Mosaic.random(edit rng: random.Rng) -> Mosaic {
 
     for quarter in 0..4 {
       corners = [around[quarter], around[(quarter + 1) % 4], center]
-      sides = List.filled_by(3, i => Side { from: corners[i], to: corners[(i + 1) % 3] })
+      sides = List.filled_by(3, i => TileSide { from: corners[i], to: corners[(i + 1) % 3] })
       for side in sides { tile_of[side] = tiles.size }
       parcel = dabs.last_where(dab => dab.covers(corners))?.parcel else ground
       tiles.push(Tile { sides, parcel })
@@ -74,8 +74,8 @@ pub fn Mosaic.place(self, spot: Spot) -> Point {
 }
 
 // The tile on the far side, unless that's off the mosaic.
-pub fn Mosaic.beyond(self, side: Side) -> Int? {
-  @tile_of.get(Side { from: side.to, to: side.from })
+pub fn Mosaic.beyond(self, side: TileSide) -> Int? {
+  @tile_of.get(TileSide { from: side.to, to: side.from })
 }
 
 // Splits the tiles of these parcels into groups that are joined by whole sides.
@@ -98,7 +98,7 @@ pub fn Mosaic.patches(self, parcels: [Int]) -> List<List<Int>> {
 }
 
 // The sides of these tiles that aren't between two of them.
-pub fn Mosaic.rim(self, tiles: [Int]) -> List<Side> {
+pub fn Mosaic.rim(self, tiles: [Int]) -> List<TileSide> {
   tiles
     .flat_map(tile => @tiles[tile].sides)
     .filter(side => not (@beyond(side) is some(next) and tiles.has(next)))

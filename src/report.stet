@@ -104,7 +104,7 @@ fn warnings(sheet: Sheet, review: Review, unit: Unit) -> List<Text> {
 // rounding onto the grid may have put a millimeter between them.
 fn borders_first(neighbors: [Neighbor], unit: Unit) -> List<Neighbor> {
   neighbors
-    .chunks_by(neighbor => figures.length(neighbor.border, unit))
+    .chunks_by(neighbor => figures.length(neighbor.length, unit))
     .flat_map(tied => tied.sorted_by(neighbor => neighbor.is_across_road))
 }
 
@@ -121,9 +121,9 @@ fn scored_sheet(sheet: Sheet, review: Review, unit: Unit) -> Text {
 
   rows.push(["Protected frontage", figures.length(sheet.frontage.protected, unit)])
   for neighbor in borders_first(sheet.neighbors, unit) {
-    border = figures.length(neighbor.border, unit)
+    length = figures.length(neighbor.length, unit)
     way = if neighbor.is_across_road { ", across a road" } else { "" }
-    rows.push(["", "{border} with {neighbor.parcel} in {block_name(neighbor.block)}{way}"])
+    rows.push(["", "{length} with {neighbor.parcel} in {block_name(neighbor.block)}{way}"])
   }
 
   for block in sheet.blocks {

@@ -1,7 +1,7 @@
 // Works out a sheet for each application. Each is judged as if it were the only one accepted.
 import ./accepted { NewBlock, are_blocks_of }
 import ./adjacency { Adjacency }
-import ./blocks { Link, Preserve, is_border_across }
+import ./blocks { Link, Preserve, is_neighbor_pair_between }
 import ./borders { Tolerance }
 import ./county { Correction, County, plots_have_the_drawn_area }
 import ./figures
@@ -13,8 +13,9 @@ import ./land { Land, Mismatch }
 import ./roads { Roads }
 import ./roll { Application, Roll }
 
-// One that has a border and is across a road too is listed once for each.
-pub data Neighbor { parcel: Text, block: Size, is_across_road: Bool, border: Micrometers }
+// A protected parcel that shares a border with the farm, or is across a road from it, along this
+// length. One that does both is listed once for each.
+pub data Neighbor { parcel: Text, block: Size, is_across_road: Bool, length: Micrometers }
 
 pub data Sheet {
   application: Application,
@@ -75,7 +76,7 @@ spec fn Neighbor.has_plot(self, preserve: Preserve, at: Int) -> Bool {
     and preserve.block_of.get(at) == @block
 }
 
-// The longest border is first.
+// The longest is first.
 fn neighbors_of(preserve: Preserve, links: [Link]) -> List<Neighbor> {
   claim every link in links {
     any neighbor in result { neighbor.has_plot(preserve, link.theirs) }
@@ -111,14 +112,14 @@ fn neighbors_of(preserve: Preserve, links: [Link]) -> List<Neighbor> {
     }
   }
 
-  neighbors = lengths.map((key, border) => Neighbor {
+  neighbors = lengths.map((key, length) => Neighbor {
     parcel: key.0,
     block: key.1,
     is_across_road: key.2,
-    border,
+    length,
   })
 
-  neighbors.sorted_by(neighbor => -neighbor.border)
+  neighbors.sorted_by(neighbor => -neighbor.length)
 }
 
 fn mismatches_of(farm: Land, protected: Land, tolerance: Tolerance) -> List<Mismatch> {
@@ -147,7 +148,7 @@ fn overlaps_with_other_farms(farm: Land, applicants: Land, tolerance: Tolerance)
 
 spec fn adjoins(farm: Land, preserve: Preserve, at: Int) -> Bool {
   preserve.land.plots.get(at) is some(theirs)
-    and any ours in farm.plots { preserve.adjacency.joins(ours.tract, theirs.tract) }
+    and any ours in farm.plots { preserve.adjacency.are_neighbors(ours.tract, theirs.tract) }
 }
 
 // Whether the sheet lists every protected parcel that's the farm's neighbor, and no other.
@@ -180,15 +181,21 @@ fn assess(
   inner = blocks.links_within(farm, adjacency)
   outer = blocks.links_between(farm, preserve.land, adjacency)
   prove every link in outer {
-    is_border_across(farm, preserve.land, link.pair(), adjacency)
+    is_neighbor_pair_between(farm, preserve.land, link.pair(), adjacency)
   }
 
   prove every at in 0..preserve.land.plots.size {
     adjoins(farm, preserve, at) == any link in outer { link.theirs == at }
   } by {
-    if farm.plots.find_where(ours => adjacency.joins(ours.tract, preserve.land.plots[at].tract))
-        is some(first) {
-      prove is_border_across(farm, preserve.land, groups.Pair { first, second: at }, adjacency)
+    if farm.plots.find_where(
+      ours => adjacency.are_neighbors(ours.tract, preserve.land.plots[at].tract)
+    ) is some(first) {
+      prove is_neighbor_pair_between(
+        farm,
+        preserve.land,
+        groups.Pair { first, second: at },
+        adjacency,
+      )
     }
   }
 

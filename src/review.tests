@@ -140,7 +140,7 @@ test "every sheet agrees with a count of cells" (owners: [Owner; 25]) {
     expect sheet.frontage.boundary
       == (4 * cells.size - beside.count(cell => owners[cell] == farm)) * meter
     expect sheet.frontage.protected == beside.count(cell => owners[cell] == :protected) * meter
-    expect sheet.neighbors.sum(neighbor => neighbor.border) == sheet.frontage.protected
+    expect sheet.neighbors.sum(neighbor => neighbor.length) == sheet.frontage.protected
     expect Set.of(sheet.neighbors.map(neighbor => neighbor.parcel))
       == Set.of(beside.filter(cell => owners[cell] == :protected).map(cell => "{cell}"))
     expect sheet.blocks.map(block => Int(block.area / square_meter)) == model_blocks(owners, farm)

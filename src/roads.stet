@@ -1,5 +1,5 @@
 // Measures how far two tracts face each other across a road.
-import ./borders { Tolerance, are_neighbors }
+import ./borders { Tolerance, share_a_border }
 import ./edges { Edge }
 import ./grid { Bounds, Micrometers, Unit }
 import ./obstacles { Obstacles }
@@ -104,17 +104,17 @@ fn Roads.facing(self, ours: Edge, other: Tract, tolerance: Tolerance) -> Facing?
 }
 
 // All of a tract's outline that faces another.
-pub data Side { facings: List<Facing>, length: Micrometers }
+pub data FacingOutline { facings: List<Facing>, length: Micrometers }
 
-fn Roads.side(self, tract: Tract, other: Tract, tolerance: Tolerance) -> Side {
-  var side = Side { facings: [], length: 0 }
+fn Roads.facing_outline(self, tract: Tract, other: Tract, tolerance: Tolerance) -> FacingOutline {
+  var found = FacingOutline { facings: [], length: 0 }
   for ours in tract.edges_near(other.bounds().grown(@margin(tolerance))) {
     facing = @facing(ours, other, tolerance) else continue
-    side.length += covered_length(facing.spans, Size(ours.length()))
-    side.facings.push(facing)
+    found.length += covered_length(facing.spans, Size(ours.length()))
+    found.facings.push(facing)
   }
 
-  side
+  found
 }
 
 // Whether an edge of the tract crosses the other's outline, or has a corner on it. Tracts that
@@ -131,8 +131,8 @@ spec fn is_clear_of(tract: Tract, other: Tract, tolerance: Tolerance) -> Bool {
 }
 
 spec fn Roads.faces(self, tract: Tract, other: Tract, tolerance: Tolerance) -> Bool {
-  @side(tract, other, tolerance) returns _
-    and @side(tract, other, tolerance).length + 500 >= @width / 1000 * 1000
+  @facing_outline(tract, other, tolerance) returns _
+    and @facing_outline(tract, other, tolerance).length + 500 >= @width / 1000 * 1000
 }
 
 // Whether each faces the other along the road's width, and they share a border or else don't touch.
@@ -142,11 +142,11 @@ pub spec fn Roads.lie_between(self, a: Tract, b: Tract, tolerance: Tolerance) ->
   grid.are_within(a.bounds(), b.bounds(), @margin(tolerance))
     and @faces(a, b, tolerance)
     and @faces(b, a, tolerance)
-    and (are_neighbors(a, b, tolerance)
+    and (share_a_border(a, b, tolerance)
       or (is_clear_of(a, b, tolerance) and is_clear_of(b, a, tolerance)))
 }
 
-pub data Crossing { ours: Side, theirs: Side }
+pub data Crossing { ours: FacingOutline, theirs: FacingOutline }
 
 pub fn Crossing.length(self) -> Micrometers { min(@ours.length, @theirs.length) }
 
@@ -154,14 +154,14 @@ pub fn Crossing.length(self) -> Micrometers { min(@ours.length, @theirs.length) 
 pub fn Roads.crossing(self, tract: Tract, other: Tract, tolerance: Tolerance) -> Crossing? {
   claim (result is not none) == @lie_between(tract, other, tolerance)
   claim if result is some(crossing) {
-    crossing.ours == @side(tract, other, tolerance)
-      and crossing.theirs == @side(other, tract, tolerance)
+    crossing.ours == @facing_outline(tract, other, tolerance)
+      and crossing.theirs == @facing_outline(other, tract, tolerance)
   }
 
   if not tract.bounds().grown(@margin(tolerance)).meets(other.bounds()) { return none }
-  ours = @side(tract, other, tolerance)
+  ours = @facing_outline(tract, other, tolerance)
   if not @is_enough(ours.length) { return none }
-  theirs = @side(other, tract, tolerance)
+  theirs = @facing_outline(other, tract, tolerance)
   if not @is_enough(theirs.length) { return none }
 
   are_touching = touches(tract, other, tolerance) or touches(other, tract, tolerance)
@@ -172,7 +172,7 @@ pub fn Roads.crossing(self, tract: Tract, other: Tract, tolerance: Tolerance) ->
 pub proof fn across_from_either_side(roads: Roads, a: Tract, b: Tract, tolerance: Tolerance) {
   claim roads.lie_between(a, b, tolerance) == roads.lie_between(b, a, tolerance)
 
-  borders.neighbors_from_either_side(a, b, tolerance)
+  borders.border_from_either_side(a, b, tolerance)
 }
 
 // Whichever tract is taken first, there's a crossing of the same length, or there's none.

@@ -120,7 +120,7 @@ test "land is on a roadside just if it's within the tolerance of it, on either s
 
   polygons = [ours, our_parcel, theirs, their_parcel].map(outline => polygon(outline))
   roads = Roads(30, :meters, Obstacles(polygons, :meters))
-  length = roads.side(tract(ours), tract(theirs), tolerance).length
+  length = roads.facing_outline(tract(ours), tract(theirs), tolerance).length
   expect if are_within == [true, true] { (length - 20_000_000).abs() <= 1500 } else { length == 0 }
 }
 
@@ -224,7 +224,7 @@ fn check_lines(seed: u32, tolerance: Tolerance) -> Int {
   outlines = rings.map(ring => ring.map(((x, y)) => "{x},{y}").join(" "))
   roads = Roads(30, :meters, Obstacles(outlines.map(outline => polygon(outline)), :meters))
   (ours, theirs) = (tract(outlines[0]), tract(outlines[1]))
-  facings = roads.side(ours, theirs, tolerance).facings
+  facings = roads.facing_outline(ours, theirs, tolerance).facings
 
   var count = 0
   for edge in ours.edges() {

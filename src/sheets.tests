@@ -6,7 +6,7 @@ import ./county { County }
 import ./edges { Edge }
 import ./gml { Feature }
 import ./house_lots { HouseLots, LotArea }
-import ./mosaic { Mosaic, Side, Spot, parcel_count }
+import ./mosaic { Mosaic, TileSide, Spot, parcel_count }
 import ./review { Review, Sheet }
 import ./roll { Application, Roll }
 
@@ -56,7 +56,7 @@ fn Case.area(self, tiles: [Int]) -> Int {
 }
 
 // Areas are exact, but the program rounds each end of a stretch to the micrometer.
-fn Case.is_length_of(self, micrometers: i128, sides: [Side]) -> Bool {
+fn Case.is_length_of(self, micrometers: i128, sides: [TileSide]) -> Bool {
   exact = sides.sum(side => {
     (from, to) = (@mosaic.place(side.from), @mosaic.place(side.to))
     1000.0 * (F64(to.x - from.x).powi(2) + F64(to.y - from.y).powi(2)).sqrt()
@@ -65,7 +65,7 @@ fn Case.is_length_of(self, micrometers: i128, sides: [Side]) -> Bool {
   (F64(Int(micrometers)) - exact).abs() <= 2.0 * F64(sides.size)
 }
 
-fn Case.sides_facing(self, sides: [Side], tiles: [Int]) -> List<Side> {
+fn Case.sides_facing(self, sides: [TileSide], tiles: [Int]) -> List<TileSide> {
   sides.filter(side => @mosaic.beyond(side) is some(next) and tiles.has(next))
 }
 
@@ -84,9 +84,9 @@ fn Case.is_house_lot(self, hole: [Spot]) -> Bool {
 }
 
 // The sides of tiles that are around these parcels' house lots.
-fn Case.lot_rims(self, parcels: [Int]) -> List<Side> {
+fn Case.lot_rims(self, parcels: [Int]) -> List<TileSide> {
   @holes(parcels).filter(hole => @is_house_lot(hole)).flat_map(hole => {
-    List.filled_by(hole.size, i => Side { from: hole[i], to: hole[(i + 1) % hole.size] })
+    List.filled_by(hole.size, i => TileSide { from: hole[i], to: hole[(i + 1) % hole.size] })
   })
 }
 
@@ -140,7 +140,7 @@ fn check_sheet(case: Case, sheet: Sheet, parcels: [Int], today: [List<Int>]) {
       if border.is_empty() { continue }
       neighbor_count += 1
       expect sheet.neighbors.any(each => {
-        each.parcel == "{parcel}" and each.block == block and case.is_length_of(each.border, border)
+        each.parcel == "{parcel}" and each.block == block and case.is_length_of(each.length, border)
       })
     }
   }

@@ -1,5 +1,5 @@
-// blocks_with groups a small graph, in which each present block that the farm borders is one node.
-// These show that it stands for the graph of all the plots and their borders.
+// blocks_with groups a small graph, in which each present block that the farm adjoins is one node.
+// These show that it stands for the graph of all the plots and their neighbors.
 part of accepted
 
 spec fn is_ascending(numbers: [Size]) -> Bool {
@@ -8,29 +8,29 @@ spec fn is_ascending(numbers: [Size]) -> Bool {
   }
 }
 
-// The node that stands for a present block. Those that the farm doesn't border are below zero.
-spec fn block_node(own: Int, bordered: [Size], block: Size) -> Int {
-  if bordered.find(block) is some(position) { own + position } else { -1 - block }
+// The node that stands for a present block. Those that the farm doesn't adjoin are below zero.
+spec fn block_node(own: Int, adjoined: [Size], block: Size) -> Int {
+  if adjoined.find(block) is some(position) { own + position } else { -1 - block }
 }
 
 // The node that stands for a plot.
-spec fn node_of(preserve: Preserve, own: Int, bordered: [Size], plot: Int) -> Int {
+spec fn node_of(preserve: Preserve, own: Int, adjoined: [Size], plot: Int) -> Int {
   if preserve.block_of.get(plot - own) is some(block) {
-    block_node(own, bordered, block)
+    block_node(own, adjoined, block)
   } else {
     plot
   }
 }
 
 // One of the plots that a node stands for.
-spec fn plot_of(preserve: Preserve, own: Int, bordered: [Size], node: Int) -> Int {
+spec fn plot_of(preserve: Preserve, own: Int, adjoined: [Size], node: Int) -> Int {
   if 0 <= node < own { return node }
-  block = if bordered.get(node - own) is some(found) { found } else { -1 - node }
+  block = if adjoined.get(node - own) is some(found) { found } else { -1 - node }
   own + (preserve.block_of.find_where(each => each == block) else 0)
 }
 
-spec fn outer_pair(preserve: Preserve, own: Size, bordered: [Size], link: Link) -> Pair {
-  node = node_of(preserve, own, bordered, own + link.theirs)
+spec fn outer_pair(preserve: Preserve, own: Size, adjoined: [Size], link: Link) -> Pair {
+  node = node_of(preserve, own, adjoined, own + link.theirs)
   Pair { first: link.ours, second: if 0 <= node <= 1 << 60 { node } else { 0 } }
 }
 
@@ -43,7 +43,7 @@ spec fn is_made_of(
   nodes: [Size],
   farm: Land,
   preserve: Preserve,
-  bordered: [Size],
+  adjoined: [Size],
 ) -> Bool {
   own = farm.plots.size
   block.area
@@ -52,20 +52,20 @@ spec fn is_made_of(
     and is_ascending(block.absorbed)
     and every at: Size { block.plots.has(at) == (at < own and nodes.has(at)) }
     and every present: Size {
-      block.absorbed.has(present) == any node in nodes { bordered.get(node - own) == present }
+      block.absorbed.has(present) == any node in nodes { adjoined.get(node - own) == present }
     }
 }
 
-// Whether the pairs connect the same plots as borders do, and each bordered block to the farm.
-spec fn is_faithful(pairs: [Pair], farm: Land, preserve: Preserve, bordered: [Size]) -> Bool {
+// Whether the pairs connect the same plots as neighbors do, and each adjoined block to the farm.
+spec fn is_faithful(pairs: [Pair], farm: Land, preserve: Preserve, adjoined: [Size]) -> Bool {
   own = farm.plots.size
   every a in 0..own {
     every b in 0..own + preserve.block_of.size {
-      node = node_of(preserve, own, bordered, b)
+      node = node_of(preserve, own, adjoined, b)
       are_joined(farm, preserve, a, b) == (node >= 0 and are_connected(pairs, a, node))
     }
   }
-    and every node in own..own + bordered.size {
+    and every node in own..own + adjoined.size {
       any a in 0..own { are_connected(pairs, node, a) }
     }
 }
@@ -73,27 +73,29 @@ spec fn is_faithful(pairs: [Pair], farm: Land, preserve: Preserve, bordered: [Si
 spec fn is_setting(
   farm: Land,
   preserve: Preserve,
-  bordered: [Size],
+  adjoined: [Size],
   inner: [Link],
   outer: [Link],
   pairs: [Pair],
 ) -> Bool {
   farm.plots.size <= 1 << 48
     and preserve.block_of.size <= 1 << 48
-    and bordered.size <= 1 << 48
+    and adjoined.size <= 1 << 48
     and are_links_within(inner, farm, preserve.adjacency)
     and are_links_between(outer, farm, preserve.land, preserve.adjacency)
     and every link in outer {
-      blocks.is_border_across(farm, preserve.land, link.pair(), preserve.adjacency)
+      blocks.is_neighbor_pair_between(farm, preserve.land, link.pair(), preserve.adjacency)
     }
-    and every link in inner { is_border(farm.plots, link.pair(), preserve.adjacency) }
-    and is_ascending(bordered)
+    and every link in inner {
+      is_neighbor_pair(farm.plots, link.pair(), preserve.adjacency)
+    }
+    and is_ascending(adjoined)
     and every block: Size {
-      bordered.has(block) == any link in outer { preserve.block_of.get(link.theirs) == block }
+      adjoined.has(block) == any link in outer { preserve.block_of.get(link.theirs) == block }
     }
     and pairs
       == inner.map(link => link.pair())
-        + outer.map(link => outer_pair(preserve, farm.plots.size, bordered, link))
+        + outer.map(link => outer_pair(preserve, farm.plots.size, adjoined, link))
 }
 
 proof fn one_block_is_joined(farm: Land, preserve: Preserve, a: Int, b: Int) {
@@ -102,8 +104,8 @@ proof fn one_block_is_joined(farm: Land, preserve: Preserve, a: Int, b: Int) {
   claim are_joined(farm, preserve, farm.plots.size + a, farm.plots.size + b)
 
   own = farm.plots.size
-  present = all_borders(preserve.land.plots, preserve.adjacency)
-  all = all_borders(farm.plots + preserve.land.plots, preserve.adjacency)
+  present = neighbor_pairs(preserve.land.plots, preserve.adjacency)
+  all = neighbor_pairs(farm.plots + preserve.land.plots, preserve.adjacency)
   prove every pair in present { are_connected(all, own + pair.first, own + pair.second) } by {
     groups.pairs_are_connected(all, Pair { first: own + pair.first, second: own + pair.second })
   }
@@ -112,13 +114,13 @@ proof fn one_block_is_joined(farm: Land, preserve: Preserve, a: Int, b: Int) {
 }
 
 // A plot is joined to the one that its node stands for.
-proof fn there_and_back(farm: Land, preserve: Preserve, bordered: [Size], plot: Int, back: Int) {
+proof fn there_and_back(farm: Land, preserve: Preserve, adjoined: [Size], plot: Int, back: Int) {
   require 0 <= plot < farm.plots.size + preserve.block_of.size
   require back == plot_of(
     preserve,
     farm.plots.size,
-    bordered,
-    node_of(preserve, farm.plots.size, bordered, plot),
+    adjoined,
+    node_of(preserve, farm.plots.size, adjoined, plot),
   )
   claim are_joined(farm, preserve, plot, back)
 
@@ -126,43 +128,43 @@ proof fn there_and_back(farm: Land, preserve: Preserve, bordered: [Size], plot: 
   if plot >= own { one_block_is_joined(farm, preserve, plot - own, back - own) }
 }
 
-proof fn border_is_a_pair(
+proof fn neighbors_are_a_pair(
   farm: Land,
   preserve: Preserve,
-  bordered: [Size],
+  adjoined: [Size],
   inner: [Link],
   outer: [Link],
   pairs: [Pair],
   a: Int,
   b: Int,
 ) {
-  require is_setting(farm, preserve, bordered, inner, outer, pairs), 0 <= a < b <= 1 << 50
-  require is_border(
+  require is_setting(farm, preserve, adjoined, inner, outer, pairs), 0 <= a < b <= 1 << 50
+  require is_neighbor_pair(
     farm.plots + preserve.land.plots,
     Pair { first: a, second: b },
     preserve.adjacency,
   )
   claim are_connected(
     pairs,
-    node_of(preserve, farm.plots.size, bordered, a),
-    node_of(preserve, farm.plots.size, bordered, b),
+    node_of(preserve, farm.plots.size, adjoined, a),
+    node_of(preserve, farm.plots.size, adjoined, b),
   )
 
   own = farm.plots.size
   if b < own {
     groups.pairs_are_connected(pairs, Pair { first: a, second: b })
   } else if a < own {
-    prove blocks.is_border_across(
+    prove blocks.is_neighbor_pair_between(
       farm,
       preserve.land,
       Pair { first: a, second: b - own },
       preserve.adjacency,
     )
     if outer.first_where(link => link.ours == a and link.theirs == b - own) is some(link) {
-      groups.pairs_are_connected(pairs, outer_pair(preserve, own, bordered, link))
+      groups.pairs_are_connected(pairs, outer_pair(preserve, own, adjoined, link))
     }
   } else {
-    present = all_borders(preserve.land.plots, preserve.adjacency)
+    present = neighbor_pairs(preserve.land.plots, preserve.adjacency)
     groups.pairs_are_connected(present, Pair { first: a - own, second: b - own })
   }
 }
@@ -170,65 +172,65 @@ proof fn border_is_a_pair(
 proof fn pair_is_a_chain(
   farm: Land,
   preserve: Preserve,
-  bordered: [Size],
+  adjoined: [Size],
   inner: [Link],
   outer: [Link],
   pairs: [Pair],
   pair: Pair,
 ) {
-  require is_setting(farm, preserve, bordered, inner, outer, pairs), pairs.has(pair)
+  require is_setting(farm, preserve, adjoined, inner, outer, pairs), pairs.has(pair)
   claim pair.first >= 0 and pair.second >= 0
   claim are_joined(
     farm,
     preserve,
-    plot_of(preserve, farm.plots.size, bordered, pair.first),
-    plot_of(preserve, farm.plots.size, bordered, pair.second),
+    plot_of(preserve, farm.plots.size, adjoined, pair.first),
+    plot_of(preserve, farm.plots.size, adjoined, pair.second),
   )
 
   own = farm.plots.size
-  all = all_borders(farm.plots + preserve.land.plots, preserve.adjacency)
-  if outer.first_where(link => outer_pair(preserve, own, bordered, link) == pair) is some(link) {
-    back = plot_of(preserve, own, bordered, pair.second)
+  all = neighbor_pairs(farm.plots + preserve.land.plots, preserve.adjacency)
+  if outer.first_where(link => outer_pair(preserve, own, adjoined, link) == pair) is some(link) {
+    back = plot_of(preserve, own, adjoined, pair.second)
     groups.pairs_are_connected(all, Pair { first: link.ours, second: own + link.theirs })
-    there_and_back(farm, preserve, bordered, own + link.theirs, back)
+    there_and_back(farm, preserve, adjoined, own + link.theirs, back)
     groups.chains_join(all, link.ours, own + link.theirs, back)
   } else {
-    prove is_border(farm.plots, pair, preserve.adjacency)
+    prove is_neighbor_pair(farm.plots, pair, preserve.adjacency)
   }
 }
 
-proof fn stands_for_borders(
+proof fn stands_for_neighbors(
   farm: Land,
   preserve: Preserve,
-  bordered: [Size],
+  adjoined: [Size],
   inner: [Link],
   outer: [Link],
   pairs: [Pair],
 ) {
-  require is_setting(farm, preserve, bordered, inner, outer, pairs)
-  claim is_faithful(pairs, farm, preserve, bordered)
+  require is_setting(farm, preserve, adjoined, inner, outer, pairs)
+  claim is_faithful(pairs, farm, preserve, adjoined)
 
   own = farm.plots.size
   plots = farm.plots + preserve.land.plots
-  all = all_borders(plots, preserve.adjacency)
+  all = neighbor_pairs(plots, preserve.adjacency)
   prove every pair in all {
     are_connected(
       pairs,
-      node_of(preserve, own, bordered, pair.first),
-      node_of(preserve, own, bordered, pair.second),
+      node_of(preserve, own, adjoined, pair.first),
+      node_of(preserve, own, adjoined, pair.second),
     )
   } by {
-    preserve.adjacency.joins_either_way(plots[pair.first].tract, plots[pair.second].tract)
+    preserve.adjacency.neighbors_either_way(plots[pair.first].tract, plots[pair.second].tract)
     groups.connects_both_ways(
       pairs,
-      node_of(preserve, own, bordered, pair.first),
-      node_of(preserve, own, bordered, pair.second),
+      node_of(preserve, own, adjoined, pair.first),
+      node_of(preserve, own, adjoined, pair.second),
     )
     if pair.first != pair.second {
-      border_is_a_pair(
+      neighbors_are_a_pair(
         farm,
         preserve,
-        bordered,
+        adjoined,
         inner,
         outer,
         pairs,
@@ -243,56 +245,56 @@ proof fn stands_for_borders(
       and pair.second >= 0
       and are_connected(
         all,
-        plot_of(preserve, own, bordered, pair.first),
-        plot_of(preserve, own, bordered, pair.second),
+        plot_of(preserve, own, adjoined, pair.first),
+        plot_of(preserve, own, adjoined, pair.second),
       )
   } by {
-    pair_is_a_chain(farm, preserve, bordered, inner, outer, pairs, pair)
+    pair_is_a_chain(farm, preserve, adjoined, inner, outer, pairs, pair)
   }
 
   prove every a in 0..own {
     every b in 0..own + preserve.block_of.size {
       are_joined(farm, preserve, a, b)
-        == (node_of(preserve, own, bordered, b) >= 0
-          and are_connected(pairs, a, node_of(preserve, own, bordered, b)))
+        == (node_of(preserve, own, adjoined, b) >= 0
+          and are_connected(pairs, a, node_of(preserve, own, adjoined, b)))
     }
   } by {
-    node = node_of(preserve, own, bordered, b)
+    node = node_of(preserve, own, adjoined, b)
     if are_connected(all, a, b) {
-      groups.chains_carry_over(all, pairs, a, b, plot => node_of(preserve, own, bordered, plot))
+      groups.chains_carry_over(all, pairs, a, b, plot => node_of(preserve, own, adjoined, plot))
     }
 
     if are_connected(pairs, a, node) {
       groups.spreads_along_chains(pairs, a, node, each => each >= 0)
-      groups.chains_carry_over(pairs, all, a, node, each => plot_of(preserve, own, bordered, each))
-      there_and_back(farm, preserve, bordered, b, plot_of(preserve, own, bordered, node))
-      groups.chains_join(all, a, b, plot_of(preserve, own, bordered, node))
+      groups.chains_carry_over(pairs, all, a, node, each => plot_of(preserve, own, adjoined, each))
+      there_and_back(farm, preserve, adjoined, b, plot_of(preserve, own, adjoined, node))
+      groups.chains_join(all, a, b, plot_of(preserve, own, adjoined, node))
     }
   }
 
-  prove every node in own..own + bordered.size {
+  prove every node in own..own + adjoined.size {
     any a in 0..own { are_connected(pairs, node, a) }
   } by {
-    block_leads_to_the_farm(farm, preserve, bordered, inner, outer, pairs, node)
+    block_leads_to_the_farm(farm, preserve, adjoined, inner, outer, pairs, node)
   }
 }
 
 proof fn block_leads_to_the_farm(
   farm: Land,
   preserve: Preserve,
-  bordered: [Size],
+  adjoined: [Size],
   inner: [Link],
   outer: [Link],
   pairs: [Pair],
   node: Int,
 ) {
-  require is_setting(farm, preserve, bordered, inner, outer, pairs),
-    farm.plots.size <= node < farm.plots.size + bordered.size
+  require is_setting(farm, preserve, adjoined, inner, outer, pairs),
+    farm.plots.size <= node < farm.plots.size + adjoined.size
   claim any a in 0..farm.plots.size { are_connected(pairs, node, a) }
 
-  block = bordered[node - farm.plots.size]
+  block = adjoined[node - farm.plots.size]
   if outer.first_where(link => preserve.block_of.get(link.theirs) == block) is some(link) {
-    pair = outer_pair(preserve, farm.plots.size, bordered, link)
+    pair = outer_pair(preserve, farm.plots.size, adjoined, link)
     groups.pairs_are_connected(pairs, pair)
     groups.connects_both_ways(pairs, node, link.ours)
   }
@@ -417,16 +419,16 @@ proof fn group_is_a_block(
   nodes: [Size],
   farm: Land,
   preserve: Preserve,
-  bordered: [Size],
+  adjoined: [Size],
   pairs: [Pair],
 ) {
-  require is_faithful(pairs, farm, preserve, bordered),
-    is_made_of(block, nodes, farm, preserve, bordered)
+  require is_faithful(pairs, farm, preserve, adjoined),
+    is_made_of(block, nodes, farm, preserve, adjoined)
   require nodes.size > 0,
     is_ascending(nodes),
-    is_ascending(bordered),
-    every node in nodes { node < farm.plots.size + bordered.size }
-  require every node in 0..farm.plots.size + bordered.size {
+    is_ascending(adjoined),
+    every node in nodes { node < farm.plots.size + adjoined.size }
+  require every node in 0..farm.plots.size + adjoined.size {
     nodes.has(node) == are_connected(pairs, nodes[0], node)
   }
 

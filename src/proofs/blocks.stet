@@ -1,15 +1,15 @@
 part of blocks
 
-// Borders that are listed only from their earlier plots connect all that borders do.
+// Neighbors that are listed only from their earlier plots connect all that neighbors do.
 proof fn one_way_is_enough(joined: [Pair], plots: [Plot], adjacency: Adjacency, a: Int, b: Int) {
   require plots.size <= 1 << 56
   require every pair: Pair {
-    joined.has(pair) == (pair.first < pair.second and is_border(plots, pair, adjacency))
+    joined.has(pair) == (pair.first < pair.second and is_neighbor_pair(plots, pair, adjacency))
   }
 
-  claim are_connected(joined, a, b) == are_connected(all_borders(plots, adjacency), a, b)
+  claim are_connected(joined, a, b) == are_connected(neighbor_pairs(plots, adjacency), a, b)
 
-  all = all_borders(plots, adjacency)
+  all = neighbor_pairs(plots, adjacency)
 
   // Each list's pairs are chains of the other's.
   prove every pair in joined { are_connected(all, pair.first, pair.second) } by {
@@ -17,7 +17,7 @@ proof fn one_way_is_enough(joined: [Pair], plots: [Plot], adjacency: Adjacency, 
   }
 
   prove every pair in all { are_connected(joined, pair.first, pair.second) } by {
-    adjacency.joins_either_way(plots[pair.first].tract, plots[pair.second].tract)
+    adjacency.neighbors_either_way(plots[pair.first].tract, plots[pair.second].tract)
     groups.connects_both_ways(joined, pair.first, pair.second)
     if pair.first != pair.second {
       groups.pairs_are_connected(joined, Pair {

@@ -12,7 +12,7 @@ proof fn decided_by_all_stretches(
   }
 
   claim contacts.has_long_run(stretches.map(stretch => stretch.line), tolerance)
-    == are_neighbors(tract, other, tolerance)
+    == share_a_border(tract, other, tolerance)
 
   found = stretches.map(stretch => stretch.line)
   prove every line in found { is_line_of(line, tract, other, tolerance) }
@@ -36,7 +36,7 @@ proof fn decided_by_all_stretches(
 
 proof fn one_long_line(a: Tract, b: Tract, line: Edge, tolerance: Tolerance) {
   require is_line_of(line, a, b, tolerance), max(line.width(), line.height()) >= 5 * tolerance
-  claim are_neighbors(a, b, tolerance)
+  claim share_a_border(a, b, tolerance)
 
   lines: List<Edge> = [line]
   contacts.one_line_is_a_run(lines, tolerance)
