@@ -205,6 +205,25 @@ pub spec fn spans_beside(ours: Edge, other: Tract, tolerance: Tolerance) -> List
     .map(line => Span.along(ours, line))
 }
 
+// Finds those parts, from just the other's edges that are near.
+pub fn shared_spans(ours: Edge, other: Tract, tolerance: Tolerance) -> List<Span> {
+  claim every span: Span {
+    result.has(span) == spans_beside(ours, other, tolerance).has(span)
+  }
+
+  stretches = stretches_along(ours, other, tolerance)
+  beside = stretches.map(stretch => Span.along(ours, stretch.line))
+  prove every theirs in other.outline() {
+    if shared_line(ours, theirs, tolerance) is some(line) {
+      stretches.has(Stretch { line, ours, theirs }) and beside.has(Span.along(ours, line))
+    }
+  }
+
+  prove every span in spans_beside(ours, other, tolerance) { beside.has(span) }
+  prove every span in beside { spans_beside(ours, other, tolerance).has(span) }
+  beside
+}
+
 // How many micrometers of the edge are in at least one of those parts.
 spec fn part_beside(ours: Edge, other: Tract, tolerance: Tolerance) -> Int {
   count_covered(spans_beside(ours, other, tolerance), ours.length())
@@ -222,16 +241,7 @@ pub spec fn border_length(tract: Tract, other: Tract, tolerance: Tolerance) -> I
 fn measure_edge(ours: Edge, other: Tract, tolerance: Tolerance) -> Int {
   claim result == part_beside(ours, other, tolerance)
 
-  stretches = stretches_along(ours, other, tolerance)
-  beside = stretches.map(stretch => Span.along(ours, stretch.line))
-  prove every theirs in other.outline() {
-    if shared_line(ours, theirs, tolerance) is some(line) {
-      stretches.has(Stretch { line, ours, theirs }) and beside.has(Span.along(ours, line))
-    }
-  }
-
-  prove every span in spans_beside(ours, other, tolerance) { beside.has(span) }
-  prove every span in beside { spans_beside(ours, other, tolerance).has(span) }
+  beside = shared_spans(ours, other, tolerance)
   proof spans.same_cover_same_count(beside, spans_beside(ours, other, tolerance), ours.length())
   covered_length(beside, Size(ours.length()))
 }

@@ -5,7 +5,7 @@ import ./contacts
 import ./edges { Edge }
 import ./grid { Micrometers }
 import ./sight { Profile }
-import ./spans { Span, uncovered }
+import ./spans { Span }
 import ./tracts { Tract }
 
 const least_length = 1_000_000
@@ -39,13 +39,8 @@ fn misses(tract: Tract, other: Tract, tolerance: Tolerance, have_a_border: Bool)
     if narrow.is_empty() { continue }
 
     whole = Span { from: 0, to: Size(edge.length()) }
-    var left_out = uncovered(whole, narrow)
-    if have_a_border {
-      stretches = borders.stretches_along(edge, other, tolerance)
-      left_out.append(stretches.map(stretch => Span.along(edge, stretch.line)))
-    }
-
-    found.append(uncovered(whole, left_out).map(span => Miss { edge, span }))
+    bordered = if have_a_border { borders.shared_spans(edge, other, tolerance) } else { [] }
+    found.append(spans.difference(whole, narrow, bordered).map(span => Miss { edge, span }))
   }
 
   found

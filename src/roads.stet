@@ -4,7 +4,7 @@ import ./edges { Edge }
 import ./grid { Bounds, Micrometers, Unit }
 import ./obstacles { Obstacles }
 import ./sight { Profile }
-import ./spans { Span, covered_length, is_covered, uncovered }
+import ./spans { Span, covered_length, is_covered }
 import ./tracts { Tract }
 
 // In the map's units.
@@ -91,16 +91,8 @@ fn Roads.facing(self, ours: Edge, other: Tract, tolerance: Tolerance) -> Facing?
   if seen.is_empty() { return none }
 
   // A wide tolerance lets a border have a gap of more than 10 cm, which isn't a road too.
-  stretches = borders.stretches_along(ours, other, tolerance)
-  bordered = stretches.map(stretch => Span.along(ours, stretch.line))
-  prove every theirs in other.outline() {
-    if borders.shared_line(ours, theirs, tolerance) is some(line) {
-      stretches.has(borders.Stretch { line, ours, theirs }) and bordered.has(Span.along(ours, line))
-    }
-  }
-
-  prove every span in borders.spans_beside(ours, other, tolerance) { bordered.has(span) }
-  Facing { edge: ours, spans: uncovered(whole, uncovered(whole, seen) + bordered) }
+  bordered = borders.shared_spans(ours, other, tolerance)
+  Facing { edge: ours, spans: spans.difference(whole, seen, bordered) }
 }
 
 // All of a tract's outline that faces another.

@@ -1,4 +1,7 @@
-// Looks straight out from an edge, and finds the parts of it from which another edge is in view.
+// Measures how far another edge is from ours, straight out from each place along it. That's a
+// Profile, and three jobs use it. roads.stet finds the parts of our edge from which the other is in
+// range and in view, gaps.stet those where it's only a narrow gap away, and overlaps.stet those
+// where it's behind ours.
 import ./borders { Tolerance }
 import ./edges { Edge }
 import ./grid { Point, max_coordinate }

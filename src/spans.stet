@@ -79,6 +79,18 @@ pub fn uncovered(whole: Span, spans: [Span]) -> List<Span> {
   parts
 }
 
+// The parts of the whole that are in one of the spans, and in none of the others.
+pub fn difference(whole: Span, spans: [Span], others: [Span]) -> List<Span> {
+  claim every at: Int {
+    is_covered(result, at)
+      == (whole.from <= at < whole.to and is_covered(spans, at) and not is_covered(others, at))
+  }
+
+  // What's outside the spans is left out along with the others, and the rest is what's wanted.
+  left_out = uncovered(whole, spans) + others
+  uncovered(whole, left_out)
+}
+
 // How far along the edge the point is. The tolerance may put it just past an end, which counts as
 // that end.
 pub fn offset_along(edge: Edge, point: Point) -> Size {
