@@ -1,6 +1,13 @@
-"""The Python side of gml.stet, for GML 2, 3.1 and 3.2."""
+"""The Python side of gml.stet, for GML 2, 3.1 and 3.2.
+
+Outlines are read in two ways:
+- The read_ functions are strict. They're for the parcels that are measured, and any fault sends one back.
+- The sketch_ functions are for obstacles. A parcel is in the way of a road even if it's faulty, so they
+  keep as much of it as they can, and never fail.
+
+Reader, at the end, finds each feature in the file and hands it to one or both.
+"""
 import re
-from functools import partial
 from xml.etree import ElementTree
 
 from stet import BadXml, Contents, Feature, Polygon, Shape
@@ -44,13 +51,7 @@ def contents(element):
     return [child for child in element if gml_name(child) not in LABEL_NAMES]
 
 
-def refuse_link(element):
-    """Passing over a link would silently lose a hole, or a piece of the parcel."""
-    if LINK in element.attrib and len(element) == 0:
-        raise Unreadable("links to geometry elsewhere, which isn't supported")
-
-
-def read_position(words):
+def parse_position(words):
     """Returns x and y, and drops any height."""
     if len(words) not in (2, 3):
         raise Unreadable("has a position that isn't two or three numbers")
@@ -59,29 +60,47 @@ def read_position(words):
     return float(words[0]), float(words[1])
 
 
-def read_positions(element, dimension, is_sketch=False):
-    """A sketch passes over a position that can't be read, or that's cut short at the end of a list."""
-    read = partial(if_readable, read_position) if is_sketch else read_position
+def split_positions(element, dimension):
+    """Returns the words of each position, and how many words are left over at the end of a posList."""
     name, text = gml_name(element), element.text or ""
     if name == "pos":
-        return [read(text.split())]
+        return [text.split()], 0
     if name == "coord":
-        return [read([(axis.text or "").strip() for axis in element])]
+        return [[(axis.text or "").strip() for axis in element]], 0
     if name == "posList":
         dimension = element.get("srsDimension", element.get("dimension", dimension))
         if dimension not in ("2", "3"):
             raise Unreadable("has a dimension other than 2 or 3")
         words, size = text.split(), int(dimension)
-        if len(words) % size and not is_sketch:
-            raise Unreadable("has a position with a coordinate missing")
-        return [read(words[at : at + size]) for at in range(0, len(words) - size + 1, size)]
+        return zip(*[iter(words)] * size), len(words) % size  # That takes `size` words at a time.
     if name == "coordinates":
         between_tuples, between_axes = element.get("ts", " "), element.get("cs") or ","
         decimal = element.get("decimal") or "."
         tuples = text.split(between_tuples if between_tuples.strip() else None)
         positions = [each.strip().split(between_axes) for each in tuples if each.strip()]
-        return [read([word.strip().replace(decimal, ".") for word in words]) for words in positions]
+        return ([word.strip().replace(decimal, ".") for word in words] for words in positions), 0
     raise Unreadable(f"uses {local_name(element.tag)}, which isn't supported")
+
+
+def flatten(positions):
+    """Returns x, y, x, y and so on."""
+    return [axis for position in positions for axis in position]
+
+
+# Reading a parcel strictly.
+
+
+def refuse_link(element):
+    """Passing over a link would silently lose a hole, or a piece of the parcel."""
+    if LINK in element.attrib and len(element) == 0:
+        raise Unreadable("links to geometry elsewhere, which isn't supported")
+
+
+def read_positions(element, dimension):
+    positions, left_over = split_positions(element, dimension)
+    if left_over:
+        raise Unreadable("has a position with a coordinate missing")
+    return [parse_position(words) for words in positions]
 
 
 def read_line(element, dimension):
@@ -110,7 +129,7 @@ def read_polygon(element, dimension):
         if name not in OUTER_NAMES and name not in HOLE_NAMES:
             raise Unreadable(f"uses {local_name(boundary.tag)}, which isn't supported")
         rings = outer if name in OUTER_NAMES else holes
-        rings += [[axis for position in read_line(ring, dimension) for axis in position] for ring in boundary]
+        rings += [flatten(read_line(ring, dimension)) for ring in boundary]
     if len(outer) != 1:
         raise Unreadable("has a polygon without exactly one outer ring")
     return Polygon(outer + holes)
@@ -159,6 +178,9 @@ def read_feature(element, feature_id, default_system):
     return Feature(feature_id, systems, Shape.drawn([polygon for polygon, _ in found]))
 
 
+# Sketching an obstacle.
+
+
 def walk(element, dimension, skipped):
     """Yields the element and those below it, each with its dimension, however deeply they're nested."""
     waiting = [(element, dimension)]
@@ -169,20 +191,44 @@ def walk(element, dimension, skipped):
         waiting += [(child, dimension) for child in reversed(element) if gml_name(child) not in skipped]
 
 
-def if_readable(read, *arguments):
+def sketch_positions(element, dimension):
+    """Passes over each position that can't be read, and any words that are left over."""
     try:
-        return read(*arguments)
-    except (Unreadable, RecursionError):
-        return []
+        positions, _ = split_positions(element, dimension)
+    except Unreadable:
+        return []  # With no dimension, nothing says where one position ends.
+
+    readable = []
+    for words in positions:
+        try:
+            readable.append(parse_position(words))
+        except Unreadable:
+            continue
+    return readable
 
 
-def sketch_ring(ring, dimension):
-    """Returns x, y, x, y and so on for the positions that can be read, even those of an arc."""
+def sketch_outer_ring(ring, dimension):
+    """Goes through every position that can be read, even those of an arc."""
     positions = []
     for element, dimension in walk(ring, dimension, LABEL_NAMES):
         if gml_name(element) in POSITION_NAMES:
-            positions += if_readable(partial(read_positions, is_sketch=True), element, dimension)
-    return [axis for position in positions for axis in position]
+            positions += sketch_positions(element, dimension)
+    return flatten(positions)
+
+
+def sketch_holes(rings, dimension):
+    """A hole is open ground, so it's kept only if all of it can be read. Any other is left as land."""
+    holes = []
+    for ring in rings:
+        try:
+            holes.append(flatten(read_line(ring, dimension)))
+        except (Unreadable, RecursionError):
+            continue
+    return holes
+
+
+def rings_in(surface, boundary_names):
+    return [ring for boundary in surface if gml_name(boundary) in boundary_names for ring in boundary]
 
 
 def is_surface(element):
@@ -193,20 +239,18 @@ def is_surface(element):
 
 
 def sketch_polygons(feature):
-    """Yields the feature's polygons as far as they can be read. A hole that can't be read is left as land."""
+    """Yields the feature's polygons as far as they can be read."""
     for surface, dimension in walk(feature, "2", LANDLESS_NAMES):
-        if not is_surface(surface):
-            continue
-        outer, holes = (
-            [ring for boundary in surface if gml_name(boundary) in names for ring in boundary]
-            for names in (OUTER_NAMES, HOLE_NAMES)
-        )
-        holes = [[axis for position in if_readable(read_line, hole, dimension) for axis in position] for hole in holes]
-        for ring in outer or [surface]:
-            yield Polygon([sketch_ring(ring, dimension)] + holes)
+        if is_surface(surface):
+            holes = sketch_holes(rings_in(surface, HOLE_NAMES), dimension)
+            for ring in rings_in(surface, OUTER_NAMES) or [surface]:
+                yield Polygon([sketch_outer_ring(ring, dimension)] + holes)
 
 
-def read_id(element, field):
+# Finding the features in a file.
+
+
+def id_of(element, field):
     if field is not None:
         for child in element:
             if local_name(child.tag) == field:
@@ -284,7 +328,7 @@ class Reader:
 
     def end_element(self, element, role):
         if role == FEATURE:
-            feature_id = read_id(element, self.id_field)
+            feature_id = id_of(element, self.id_field)
             if feature_id in self.wanted:
                 self.features.append(read_feature(element, feature_id, self.default_system()))
             if self.roads is not None and feature_id not in self.roads:
