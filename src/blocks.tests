@@ -1,8 +1,7 @@
 import ./accepted { NewBlock }
 import ./land { Plot }
-import ./shapes { tract }
+import ./shapes { square_meter, tract }
 
-const square_meter = 2_000_000
 const by_borders = Adjacency { tolerance: 2 }
 
 // One-meter squares, each given by its parcel and its lower left corner.

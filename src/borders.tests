@@ -1,10 +1,9 @@
 import random
 import ./gaps
 import ./rings { Ring }
-import ./shapes { tract }
+import ./shapes { edges_of, meter, tract }
 
 const field = "0,0 10,0 10,10 0,10"
-const meter = 1_000_000
 
 // Measures from both sides, which have to agree.
 fn measure(a: Tract, b: Tract, tolerance: Tolerance = default_tolerance) -> Micrometers? {
@@ -222,7 +221,7 @@ test "a border counts in full and no more, across any gap within the tolerance" 
 
     // Each edge's share is rounded to the micrometer.
     exact = 1000.0 * step * F64(min(to, size) - max(from, 0))
-    expect (F64(Int(length)) - exact).abs() <= F64(max(ours.edges().size, theirs.edges().size))
+    expect (F64(Int(length)) - exact).abs() <= F64(max(edges_of(ours).size, edges_of(theirs).size))
   }
 }
 

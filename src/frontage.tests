@@ -1,11 +1,10 @@
 import ./adjacency { Adjacency }
 import ./house_lots { LotArea }
 import ./land { Plot }
-import ./shapes { tract }
+import ./shapes { meter, tract }
 
 const field = "0,0 10,0 10,10 0,10"
 const east = "10,0 20,0 20,10 10,10"
-const meter = 1_000_000
 const by_borders = Adjacency { tolerance: 2 }
 
 fn land_of(outlines: [Str]) -> Land {

@@ -1,9 +1,8 @@
 import random
 import ./borders { Border }
-import ./shapes { drifting, tract }
+import ./shapes { drifting, meter, tract }
 
 const field = "0,0 10,0 10,10 0,10"
-const meter = 1_000_000
 
 // Measures from both sides, which have to agree.
 fn missed(a: Tract, b: Tract, tolerance: Tolerance = 2) -> Micrometers? {

@@ -1,11 +1,10 @@
 import random
 import ./county { County }
 import ./defects { Flaw }
-import ./shapes { closed, feature, tract }
+import ./shapes { closed, feature, square_meter, tract }
 
 const field = "0,0 100,0 100,100 0,100"
 const small_field = "0,0 10,0 10,10 0,10"
-const square_meter = 2_000_000
 
 test "rings may touch at a point" {
   expect tract("{small_field} / 5,0 6,2 4,2").area() == 98 * square_meter

@@ -7,7 +7,7 @@ import ./obstacles { Obstacles }
 import ./review { Review, Sheet }
 import ./roads { Roads }
 import ./roll { Roll }
-import ./shapes { feature, polygon }
+import ./shapes { feature, meter, polygon, square_meter }
 
 type Use = protected | oak | elm | road | unlisted
 data Lot { id: Int, use: Use, x: Int, y: Int, width: Int, height: Int }
@@ -15,9 +15,6 @@ data Town { lots: List<Lot>, road_width: Int }
 
 // A meter of outline: the cell that's inside it, and the step that leads out.
 data Pace { x: Int, y: Int, across: Int, up: Int }
-
-const meter = 1_000_000
-const square_meter = 2_000_000
 
 fn Lot.has(self, x: Int, y: Int) -> Bool { @x <= x < @x + @width and @y <= y < @y + @height }
 fn Lot.area(self) -> Int { @width * @height * square_meter }

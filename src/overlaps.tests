@@ -1,6 +1,6 @@
 import math
 import random
-import ./shapes { drifting, tract }
+import ./shapes { drifting, edges_of, tract }
 
 const field = "0,0 10,0 10,10 0,10"
 
@@ -41,7 +41,7 @@ fn triangle(cells: [Cell; 3]) -> Tract {
 
 // Two triangles are apart just when an edge of one has all of the other on its outer side.
 fn has_separating_edge(a: Tract, b: Tract) -> Bool {
-  a.edges().any(edge => b.edges().all(other => edge.turn(other.from) <= 0))
+  edges_of(a).any(edge => edges_of(b).all(other => edge.turn(other.from) <= 0))
 }
 
 test "triangles overlap unless a line separates them" (pairs: List<([Cell; 3], [Cell; 3])>) {

@@ -1,13 +1,11 @@
 import ./gml { Feature }
 import ./house_lots { LotArea }
 import ./obstacles { Obstacles }
-import ./shapes { feature, polygon }
+import ./shapes { feature, meter, polygon, square_meter }
 
 const field = "0,0 10,0 10,10 0,10"
 const east = "10,0 20,0 20,10 10,10"
 const bow_tie = "0,0 10,0 0,10 10,10"
-const meter = 1_000_000
-const square_meter = 2_000_000
 
 fn review_of(features: [Feature], rows: Str) -> Review {
   Review.of(County(copy features, :meters), Roll.read("parcel,status,farm\n{rows}"), 2)

@@ -1,6 +1,6 @@
 import math
 import random
-import ./shapes { polygon, tract }
+import ./shapes { edges_of, polygon, tract }
 
 const field = "0,0 100,0 100,100 0,100"
 const east = "110,0 200,0 200,100 110,100"
@@ -227,7 +227,7 @@ fn check_lines(seed: u32, tolerance: Tolerance) -> Int {
   facings = roads.facing_outline(ours, theirs, tolerance).facings
 
   var count = 0
-  for edge in ours.edges() {
+  for edge in edges_of(ours) {
     found = facings.filter(facing => facing.edge == edge).flat_map(facing => facing.spans)
     bordered = borders.stretches_along(edge, theirs, tolerance)
       .map(stretch => Span.along(edge, stretch.line))

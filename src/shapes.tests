@@ -1,10 +1,15 @@
 // Shapes for the other tests.
 import random
 import ./borders
+import ./edges { Edge }
 import ./gml { Feature, Polygon }
 import ./grid { Point }
 import ./rings { Ring }
 import ./tracts { Tract }
+
+// Lengths are in micrometers, and areas are twice their square millimeters.
+pub const meter = 1_000_000
+pub const square_meter = 2_000_000
 
 // Reads corners in meters, such as "0,0 4,0 4,2.5".
 pub fn points(corners: Str) -> List<Point> {
@@ -30,6 +35,9 @@ pub fn tract(outline: Str) -> Tract {
   outer = holes.remove(0)
   Tract.of(outer, holes, borders.default_tolerance)
 }
+
+// Every edge of the tract, with the land on its left.
+pub fn edges_of(land: Tract) -> List<Edge> { land.edges_near(land.bounds()) }
 
 // It's written as for `tract`, and not checked.
 pub fn polygon(outline: Str) -> Polygon {

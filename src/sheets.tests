@@ -9,6 +9,7 @@ import ./house_lots { HouseLots, LotArea }
 import ./mosaic { Mosaic, TileSide, Spot, parcel_count }
 import ./review { Review, Sheet }
 import ./roll { Application, Roll }
+import ./shapes { edges_of }
 
 // Parcel 8 is on the map, and isn't on the roll.
 const protected_parcels: List<Int> = [0, 1, 2, 3]
@@ -108,7 +109,7 @@ fn check_blocks(case: Case) -> List<List<Int>> {
   // A block is known by the tile that's just inside the first edge of its first plot.
   in_order = List.filled_by(blocks.size, block => {
     plot = preserve.land.plots[preserve.block_of.find(block) else panic("a block has a plot")]
-    tile = case.tile_beside(plot.tract.edges()[0])
+    tile = case.tile_beside(edges_of(plot.tract)[0])
     copy blocks.first_where(tiles => tiles.has(tile)) else panic("that tile is protected")
   })
 

@@ -1,6 +1,4 @@
-import ./shapes { point, points }
-
-const meter = 1_000_000
+import ./shapes { meter, point, points }
 
 fn edge(ends: Str) -> Edge { Edge { from: points(ends)[0], to: points(ends)[1] } }
 fn meters(from: Size, to: Size) -> Span { Span { from: from * meter, to: to * meter } }

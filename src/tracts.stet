@@ -117,12 +117,6 @@ pub fn Tract.edges_near(self, target: Bounds) -> List<Edge> {
   near
 }
 
-pub fn Tract.edges(self) -> List<Edge> {
-  claim is_permutation(result, @outline())
-
-  @edges_near(@bounds())
-}
-
 // The edges that pass within the margin of the point, with the land on their left.
 pub fn Tract.edges_at(self, point: Point, margin: Int) -> List<Edge> {
   @index.meeting(Bounds.around(point, margin)).flat_map(position => {

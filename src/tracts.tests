@@ -1,7 +1,6 @@
-import ./shapes { point, points, tract }
+import ./shapes { edges_of, point, points, square_meter, tract }
 
 const field = "0,0 10,0 10,10 0,10"
-const square_meter = 2_000_000
 
 test "holes are left out of the area, in either direction" {
   outer = each(field, "0,0 0,10 10,10 10,0")
@@ -12,7 +11,7 @@ test "holes are left out of the area, in either direction" {
 test "the land is on the left of every edge" {
   outer = each(field, "0,0 0,10 10,10 10,0")
   hole = each("1,1 3,1 3,3", "1,1 3,3 3,1")
-  edges = tract("{outer} / {hole}").edges()
+  edges = edges_of(tract("{outer} / {hole}"))
   expect edges.size == 7
   expect edges.has(Edge { from: point("0,0"), to: point("10,0") })
   expect edges.has(Edge { from: point("3,1"), to: point("1,1") })
@@ -27,7 +26,7 @@ test "the edges at a point are those within the margin, on any ring" {
   holed = tract("{field} / 5,0.004 6,2 4,2")
   (margin, count) = each((1, 0), (2, 3))
   found = holed.edges_at(point("5,0.002"), margin)
-  expect found.size == count and found.all(edge => holed.edges().has(edge))
+  expect found.size == count and found.all(edge => edges_of(holed).has(edge))
   expect holed.has_edge_at(point("5,0.002"), margin) == (count > 0)
 
   // This is within the bounds of one of the hole's edges, but isn't near it.
