@@ -1,7 +1,7 @@
 import random
 import ./gaps
 import ./rings { Ring }
-import ./shapes { edges_of, meter, tract }
+import ./shapes { Frame, edges_of, far_away, meter, tract }
 
 const field = "0,0 10,0 10,10 0,10"
 
@@ -55,18 +55,6 @@ test "a corner that's rounded off a slanted line is still on it" {
   expect (length - 105_409_255).abs() < 1000
 }
 
-// Turns corners about the origin and moves them far away, before they're rounded.
-fn turned(corners: [(F64, F64)], angle: F64) -> Tract {
-  var points = corners.map(((x, y)) => {
-    east = 500_000.0 + x * angle.cos() - y * angle.sin()
-    north = 4_000_000.0 + x * angle.sin() + y * angle.cos()
-    Point.nearest(east, north, :meters) else panic("that's on the grid")
-  })
-
-  points.push(points[0])
-  Tract.of(Ring.of(points), [], default_tolerance)
-}
-
 // A rectangle with spare corners along its sides, as its own surveyor might have drawn it.
 fn surveyed(box: grid.Bounds, edit rng: random.Rng) -> List<(F64, F64)> {
   ends = [
@@ -93,11 +81,11 @@ test "at any angle, rectangles share what they did before they were rounded" (
   tolerance: Tolerance,
 ) {
   var rng = random.new(seed)
-  angle = rng.float() * 6.3
-  ours = turned(surveyed(grid.Bounds { left: 0, bottom: 0, right: 2, top: 3 }, edit rng), angle)
+  frame = Frame(rng.float() * 6.3, far_away)
+  ours = frame.tract(surveyed(grid.Bounds { left: 0, bottom: 0, right: 2, top: 3 }, edit rng))
   for bottom in -3..=4 {
     theirs =
-      turned(surveyed(grid.Bounds { left: 2, bottom, right: 3, top: bottom + 2 }, edit rng), angle)
+      frame.tract(surveyed(grid.Bounds { left: 2, bottom, right: 3, top: bottom + 2 }, edit rng))
     expected = (min(3, bottom + 2) - max(0, bottom)) * 100 * meter
     match measure(ours, theirs, tolerance) {
       some(length) => expect expected > 0 and (length - expected).abs() <= 3000
@@ -122,10 +110,10 @@ test "rounding doesn't lose a border of short edges, or make one of a corner" (
   tolerance: Tolerance,
 ) {
   var rng = random.new(seed)
-  angle = rng.float() * 6.3
-  ours = turned(close_corners(0.0, 10.0, edit rng) + [(10.0, -9.0), (0.0, -9.0)], angle)
-  beside = turned(close_corners(2.0, 12.0, edit rng) + [(12.0, 9.0), (2.0, 9.0)], angle)
-  beyond = turned(close_corners(10.0, 12.0, edit rng) + [(12.0, 9.0), (10.0, 9.0)], angle)
+  frame = Frame(rng.float() * 6.3, far_away)
+  ours = frame.tract(close_corners(0.0, 10.0, edit rng) + [(10.0, -9.0), (0.0, -9.0)])
+  beside = frame.tract(close_corners(2.0, 12.0, edit rng) + [(12.0, 9.0), (2.0, 9.0)])
+  beyond = frame.tract(close_corners(10.0, 12.0, edit rng) + [(12.0, 9.0), (10.0, 9.0)])
   length = measure(ours, beside, tolerance) else panic("they share 8 m")
   expect measure(ours, beyond, tolerance) is none
 

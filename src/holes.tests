@@ -1,7 +1,7 @@
 import random
 import ./county { County }
 import ./defects { Flaw }
-import ./shapes { closed, feature, square_meter, tract }
+import ./shapes { Frame, closed, feature, square_meter, tract }
 
 const field = "0,0 100,0 100,100 0,100"
 const small_field = "0,0 10,0 10,10 0,10"
@@ -46,11 +46,8 @@ fn flaw_of(outline: Str, tolerance: Tolerance) -> Flaw? {
 
 // Each ring's corners are in steps of 100 m.
 fn outline_of(rings: [List<(Int, Int)>], angle: F64) -> Text {
-  (cos, sin) = (100.0 * angle.cos(), 100.0 * angle.sin())
   rings
-    .map(ring => {
-      ring.map(((x, y)) => "{F64(x) * cos - F64(y) * sin},{F64(x) * sin + F64(y) * cos}").join(" ")
-    })
+    .map(ring => Frame(angle).outline(ring.map(((x, y)) => (100.0 * F64(x), 100.0 * F64(y)))))
     .join(" / ")
 }
 

@@ -7,7 +7,7 @@ import ./obstacles { Obstacles }
 import ./review { Review, Sheet }
 import ./roads { Roads }
 import ./roll { Roll }
-import ./shapes { feature, meter, polygon, square_meter }
+import ./shapes { Frame, far_away, feature, meter, polygon, square_meter }
 
 type Use = protected | oak | elm | road | unlisted
 data Lot { id: Int, use: Use, x: Int, y: Int, width: Int, height: Int }
@@ -90,21 +90,22 @@ fn Town.random(edit rng: random.Rng) -> Town {
   Town { lots, road_width: rng.between(1, 4) }
 }
 
-fn Lot.outline(self, cos: F64, sin: F64) -> Text {
-  [(@x, @y), (@x + @width, @y), (@x + @width, @y + @height), (@x, @y + @height)]
-    .map(((x, y)) => "{5.0e5 + F64(x) * cos - F64(y) * sin},{4.0e6 + F64(x) * sin + F64(y) * cos}")
-    .join(" ")
+fn Lot.corners(self) -> List<(F64, F64)> {
+  [(@x, @y), (@x + @width, @y), (@x + @width, @y + @height), (@x, @y + @height)].map(
+    ((x, y)) => (F64(x), F64(y))
+  )
 }
 
-fn Town.review(self, cos: F64, sin: F64) -> Review {
+fn Town.review(self, frame: Frame) -> Review {
   var rows = "parcel,status,farm\n"
   for lot in @lots.filter(each => each.use != :unlisted) {
     status = if lot.use is :oak | :elm { "applicant" } else { lot.use.name }
     rows.add("{lot.id},{status},{lot.use.name}\n")
   }
 
-  county = County(@lots.map(lot => feature("{lot.id}", lot.outline(cos, sin))), :meters)
-  in_the_way = @lots.filter(lot => lot.use != :road).map(lot => polygon(lot.outline(cos, sin)))
+  county = County(@lots.map(lot => feature("{lot.id}", frame.outline(lot.corners()))), :meters)
+  in_the_way =
+    @lots.filter(lot => lot.use != :road).map(lot => polygon(frame.outline(lot.corners())))
   Review.of(county, Roll.read(rows), 2, Roads(@road_width, :meters, Obstacles(in_the_way, :meters)))
 }
 
@@ -133,7 +134,7 @@ fn check(seed: u32) -> Int {
   var rng = random.new(seed)
   town = Town.random(edit rng)
   (cos, sin) = [(1.0, 0.0), (0.8, 0.6), (-0.28, 0.96), (-0.352, -0.936)][rng.below(4)]
-  found = town.review(cos, sin)
+  found = town.review(Frame { cos, sin, origin: far_away })
   protected = town.lots.filter(lot => lot.use == :protected)
   expect found.sent_back.is_empty()
   expect found.preserve.blocks.map(block => block.parcels.sorted()).sorted()

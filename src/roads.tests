@@ -1,6 +1,6 @@
 import math
 import random
-import ./shapes { edges_of, polygon, tract }
+import ./shapes { Frame, edges_of, polygon, tract }
 
 const field = "0,0 100,0 100,100 0,100"
 const east = "110,0 200,0 200,100 110,100"
@@ -78,20 +78,16 @@ test "a copy of one side doesn't hide it, even after rounding" {
   expect sides(field, east, [each(east, "109.999,0 150,0 150,50 110,50")]) == both(100)
 }
 
-// A rectangle that's `back` meters behind a roadside, which runs through `start` at this angle.
-// It's on the left, from `from` meters along the roadside to `to`.
-fn behind_roadside(start: (F64, F64), angle: F64, from: F64, to: F64, back: F64) -> Text {
-  (cos, sin) = (angle.cos(), angle.sin())
-  [(from, back), (to, back), (to, 90.0), (from, 90.0)]
-    .map(((x, y)) => "{start.0 + x * cos - y * sin},{start.1 + x * sin + y * cos}")
-    .join(" ")
+// A rectangle that's `back` meters behind a roadside, and reaches `half` meters each way along it.
+// The roadside is the x axis.
+fn behind_roadside(half: F64, back: F64) -> List<(F64, F64)> {
+  [(-half, back), (half, back), (half, 90.0), (-half, 90.0)]
 }
 
 // An easement, and then the tax parcel that it's drawn on. The tolerance is measured along the
 // axes, and rounding may move the two roadsides by another millimeter.
 fn easement(
-  start: (F64, F64),
-  angle: F64,
+  frame: Frame,
   half: F64,
   is_within: Bool,
   tolerance: Tolerance,
@@ -99,11 +95,8 @@ fn easement(
 ) -> (Text, Text) {
   share = if rng.chance(0.5) { 1.0 } else { rng.float() }
   steps = if is_within { F64(tolerance - 1) * share } else { F64(tolerance + 2) / max(share, 0.5) }
-  back = steps / 1000.0 * (angle.cos().abs() + angle.sin().abs())
-  (
-    behind_roadside(start, angle, -half, half, back),
-    behind_roadside(start, angle, -half - 1.0, half + 1.0, 0.0),
-  )
+  back = steps / 1000.0 * (frame.cos.abs() + frame.sin.abs())
+  (frame.outline(behind_roadside(half, back)), frame.outline(behind_roadside(half + 1.0, 0.0)))
 }
 
 test "land is on a roadside just if it's within the tolerance of it, on either side of any road" (
@@ -113,10 +106,10 @@ test "land is on a roadside just if it's within the tolerance of it, on either s
 ) {
   var rng = random.new(seed)
   (angle, taper) = (6.3 * rng.float(), rng.float() - 0.5)
-  (ours, our_parcel) = easement((0.0, 0.0), angle, 10.0, are_within[0], tolerance, edit rng)
+  (ours, our_parcel) = easement(Frame(angle), 10.0, are_within[0], tolerance, edit rng)
   across = (12.0 * angle.sin(), -12.0 * angle.cos())
   (theirs, their_parcel) =
-    easement(across, angle + math.pi + taper, 16.0, are_within[1], tolerance, edit rng)
+    easement(Frame(angle + math.pi + taper, across), 16.0, are_within[1], tolerance, edit rng)
 
   polygons = [ours, our_parcel, theirs, their_parcel].map(outline => polygon(outline))
   roads = Roads(30, :meters, Obstacles(polygons, :meters))

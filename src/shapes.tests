@@ -52,6 +52,25 @@ pub fn feature(id: Str, outline: Str) -> Feature {
   Feature { id, systems: [], shape: :drawn([polygon(outline)]) }
 }
 
+// Puts a shape on the map, by turning it about (0, 0) and then moving that point to `origin`.
+pub data Frame { cos: F64, sin: F64, origin: (F64, F64) }
+
+// Where a county might be in UTM.
+pub const far_away = (500_000.0, 4_000_000.0)
+
+pub fn Frame.new(angle: F64, origin: (F64, F64) = (0.0, 0.0)) -> Frame {
+  Frame { cos: angle.cos(), sin: angle.sin(), origin }
+}
+
+// The corners are written as for `tract`, and aren't rounded yet.
+pub fn Frame.outline(self, corners: [(F64, F64)]) -> Text {
+  corners
+    .map(((x, y)) => "{@origin.0 + x * @cos - y * @sin},{@origin.1 + x * @sin + y * @cos}")
+    .join(" ")
+}
+
+pub fn Frame.tract(self, corners: [(F64, F64)]) -> Tract { tract(@outline(corners)) }
+
 // The corners of a straight side, with up to three spare ones anywhere along it, or with many.
 fn side(from: (F64, F64), to: (F64, F64), edit rng: random.Rng) -> List<(F64, F64)> {
   count = [0, 0, 1, 3, 40][rng.below(5)]
@@ -60,11 +79,6 @@ fn side(from: (F64, F64), to: (F64, F64), edit rng: random.Rng) -> List<(F64, F6
   shares
     .sorted_by(share => share)
     .map(share => (from.0 + share * (to.0 - from.0), from.1 + share * (to.1 - from.1)))
-}
-
-fn turned(corners: [(F64, F64)], angle: F64) -> Tract {
-  (cos, sin) = (angle.cos(), angle.sin())
-  tract(corners.map(((x, y)) => "{x * cos - y * sin},{x * sin + y * cos}").join(" "))
 }
 
 // The second tract's side runs into the first by the widths at its two ends, or leaves a gap where
@@ -79,5 +93,6 @@ pub fn drifting(
   ours = side((0.0, 0.0), (0.0, length), edit rng) + [(-30.0, length - 30.0 * slant), (-30.0, 0.0)]
   theirs = side((-widths.0, 0.0), (-widths.1, length - widths.1 * slant), edit rng)
     + [(30.0, length + 30.0 * slant), (30.0, 0.0)]
-  (turned(ours, angle), turned(theirs, angle))
+  frame = Frame(angle)
+  (frame.tract(ours), frame.tract(theirs))
 }
