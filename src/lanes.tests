@@ -2,12 +2,10 @@
 // Parcels are rectangles, which may overlap, and the map is turned to a slant that the grid can
 // hold exactly.
 import random
-import ./county { County }
-import ./obstacles { Obstacles }
-import ./review { Review, Sheet }
-import ./roads { Roads }
-import ./roll { Roll }
-import ./shapes { Frame, far_away, feature, meter, polygon, square_meter }
+import ./gml { Feature }
+import ./review { Sheet }
+import ./setup { review_of }
+import ./shapes { Frame, far_away, feature, meter, square_meter }
 
 type Use = protected | oak | elm | road | unlisted
 data Lot { id: Int, use: Use, x: Int, y: Int, width: Int, height: Int }
@@ -96,17 +94,18 @@ fn Lot.corners(self) -> List<(F64, F64)> {
   )
 }
 
-fn Town.review(self, frame: Frame) -> Review {
-  var rows = "parcel,status,farm\n"
+fn Town.features(self, frame: Frame) -> List<Feature> {
+  @lots.map(lot => feature("{lot.id}", frame.outline(lot.corners())))
+}
+
+fn Town.rows(self) -> Text {
+  var rows = ""
   for lot in @lots.filter(each => each.use != :unlisted) {
     status = if lot.use is :oak | :elm { "applicant" } else { lot.use.name }
     rows.add("{lot.id},{status},{lot.use.name}\n")
   }
 
-  county = County(@lots.map(lot => feature("{lot.id}", frame.outline(lot.corners()))), :meters)
-  in_the_way =
-    @lots.filter(lot => lot.use != :road).map(lot => polygon(frame.outline(lot.corners())))
-  Review.of(county, Roll.read(rows), 2, Roads(@road_width, :meters, Obstacles(in_the_way, :meters)))
+  rows
 }
 
 fn Town.check_sheet(self, sheet: Sheet, protected: [Lot]) {
@@ -134,7 +133,8 @@ fn check(seed: u32) -> Int {
   var rng = random.new(seed)
   town = Town.random(edit rng)
   (cos, sin) = [(1.0, 0.0), (0.8, 0.6), (-0.28, 0.96), (-0.352, -0.936)][rng.below(4)]
-  found = town.review(Frame { cos, sin, origin: far_away })
+  features = town.features(Frame { cos, sin, origin: far_away })
+  found = review_of(features, town.rows(), town.road_width)
   protected = town.lots.filter(lot => lot.use == :protected)
   expect found.sent_back.is_empty()
   expect found.preserve.blocks.map(block => block.parcels.sorted()).sorted()

@@ -1,18 +1,12 @@
-import ./county { County }
 import ./gml { Feature }
 import ./house_lots { HouseLots, LotArea }
-import ./obstacles { Obstacles }
-import ./roads { Roads }
-import ./roll { Roll }
-import ./shapes { feature, polygon }
+import ./setup { review_of }
+import ./shapes { feature }
 
 const field = "0,0 100,0 100,100 0,100"
 const east = "100,0 200,0 200,100 100,100"
 
-fn report_of(features: [Feature], rows: Str) -> Text {
-  roll = Roll.read("parcel,status,farm\n{rows}")
-  write(Review.of(County(copy features, :meters), roll, 2), :meters)
-}
+fn report_of(features: [Feature], rows: Str) -> Text { write(review_of(features, rows), :meters) }
 
 test "a sheet has the farm's area, frontage and block" {
   expect report_of([feature("1", field), feature("2", east)], "1,protected,\n2,applicant,Oak\n")
@@ -89,10 +83,9 @@ test "rows are longest first, and in a tie a shared border goes before a road" {
     "100,0 200,0 200,50 100,50",
     "-90,0 -9,0 -9,60 -90,60",
   ]
-  county = County(List.filled_by(4, id => feature("{id}", outlines[id])), :meters)
-  roads = Roads(20, :meters, Obstacles(outlines.map(outline => polygon(outline)), :meters))
-  roll = Roll.read("parcel,status\n0,applicant\n1,protected\n2,protected\n3,protected\n")
-  expect write(Review.of(county, roll, 2, roads), :meters).contains("""
+  features = List.filled_by(4, id => feature("{id}", outlines[id]))
+  rows = "0,applicant,\n1,protected,\n2,protected,\n3,protected,\n"
+  expect write(review_of(features, rows, road_width: 20), :meters).contains("""
     Protected frontage  160.00 m
                         60.00 m with 3 in B3, across a road
                         50.00 m with 2 in B2
@@ -107,9 +100,8 @@ test "there's no row for house lots if what's left of their rims would be printe
     feature("1", "{field} / 10,10 20,10 20,20 10,20"),
     feature("2", "10,10 20,10 20,{top} 10,{top}"),
   ]
-  roll = Roll.read("parcel,status,farm\n1,applicant,Oak\n2,applicant,Oak\n")
   lots = HouseLots { largest: LotArea { amount: 1 }, unit: :meters }
-  review = Review.of(County(copy features, :meters), roll, 2, lots: lots)
+  review = review_of(features, "1,applicant,Oak\n2,applicant,Oak\n", lots: lots)
   expect review.sheets[0].frontage.lot_rims == micrometers
   expect write(review, :meters).contains("House lot rims") == has_row
 }

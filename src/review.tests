@@ -1,15 +1,11 @@
 import ./gml { Feature }
 import ./house_lots { LotArea }
-import ./obstacles { Obstacles }
-import ./shapes { feature, meter, polygon, square_meter }
+import ./setup { review_of }
+import ./shapes { feature, meter, square_meter }
 
 const field = "0,0 10,0 10,10 0,10"
 const east = "10,0 20,0 20,10 10,10"
 const bow_tie = "0,0 10,0 0,10 10,10"
-
-fn review_of(features: [Feature], rows: Str) -> Review {
-  Review.of(County(copy features, :meters), Roll.read("parcel,status,farm\n{rows}"), 2)
-}
 
 test "one bad parcel sends back its whole application, and no other" {
   review = review_of(
@@ -183,57 +179,66 @@ test "a farm is sent back or warned for each overlap with a parcel on the roll" 
   }
 }
 
-// Each parcel has an id and an outline. A road is up to 5 m wide.
-fn review_with_roads(parcels: [(Str, Str)], rows: Str, lots: HouseLots? = none) -> Review {
-  county = County(parcels.map(((id, outline)) => feature(id, outline)), :meters)
-  obstacles = Obstacles(parcels.map(((_, outline)) => polygon(outline)), :meters)
-  Review.of(county, Roll.read("parcel,status,farm\n{rows}"), 2, Roads(5, :meters, obstacles), lots)
-}
-
 const across = "14,0 24,0 24,10 14,10"
 
 test "a road joins protected land, and adds no area" {
-  review = review_with_roads([("1", field), ("2", across)], "1,protected,\n2,protected,\n")
+  review = review_of(
+    [feature("1", field), feature("2", across)],
+    "1,protected,\n2,protected,\n",
+    road_width: 5,
+  )
   expect review.preserve.blocks.map(block => block.area) == [200 * square_meter]
 }
 
 test "a road between a farm's own pieces is left out of its boundary" {
-  sheet = review_with_roads([("1", field), ("1", across)], "1,applicant,\n").sheets[0]
+  sheet = review_of(
+    [feature("1", field), feature("1", across)],
+    "1,applicant,\n",
+    road_width: 5,
+  ).sheets[0]
   expect sheet.frontage.boundary == 60 * meter and sheet.blocks.size == 1
 }
 
 test "outline that faces two copies of a protected parcel is frontage once" {
-  parcels = [("1", field), ("2", across), ("3", across)]
-  sheet = review_with_roads(parcels, "1,applicant,\n2,protected,\n3,protected,\n").sheets[0]
+  features = [feature("1", field), feature("2", across), feature("3", across)]
+  sheet = review_of(features, "1,applicant,\n2,protected,\n3,protected,\n", road_width: 5).sheets[0]
   expect sheet.frontage.protected == 10 * meter and sheet.neighbors.size == 2
 }
 
 test "a neighbor has a row for a border and one for a road" {
-  parcels = [("1", field), ("2", "-14,0 -4,0 -4,5 -14,5"), ("3", "10,0 20,0 20,10 14,10 14,5 10,5")]
-  sheet = review_with_roads(parcels, "1,applicant,\n2,protected,\n3,protected,\n").sheets[0]
+  features = [
+    feature("1", field),
+    feature("2", "-14,0 -4,0 -4,5 -14,5"),
+    feature("3", "10,0 20,0 20,10 14,10 14,5 10,5"),
+  ]
+  sheet = review_of(features, "1,applicant,\n2,protected,\n3,protected,\n", road_width: 5).sheets[0]
   expect sheet.neighbors.map(row => (row.parcel, row.is_across_road)).sorted()
     == [("2", true), ("3", false), ("3", true)]
   expect sheet.frontage.protected == 15 * meter
 }
 
 test "a faulty protected parcel is in the way, and is no neighbor" {
-  parcels = [("1", field), ("2", across), ("3", "11,0 13,10 13,0 11,10")]
-  review = review_with_roads(parcels, "1,applicant,\n2,protected,\n3,protected,\n")
+  features = [feature("1", field), feature("2", across), feature("3", "11,0 13,10 13,0 11,10")]
+  review = review_of(features, "1,applicant,\n2,protected,\n3,protected,\n", road_width: 5)
   expect review.sheets[0].neighbors.is_empty() and review.left_out.size == 1
 }
 
 test "one piece at a farm's corner doesn't rule out another that's across the road" {
-  parcels = [("1", field), ("2", "-10,-10 0,-10 0,0 -10,0"), ("2", across)]
-  sheet = review_with_roads(parcels, "1,applicant,\n2,protected,\n").sheets[0]
+  features = [feature("1", field), feature("2", "-10,-10 0,-10 0,0 -10,0"), feature("2", across)]
+  sheet = review_of(features, "1,applicant,\n2,protected,\n", road_width: 5).sheets[0]
   expect sheet.neighbors.map(row => (row.parcel, row.is_across_road)) == [("2", true)]
 }
 
 test "a house lot's rim that faces land across a road counts as it does on a border" {
   // Only 8 m of each side of the lot faces the island.
-  parcels = [("1", "0,0 30,0 30,30 0,30 / 5,5 15,5 15,15 5,15"), ("2", "6,6 14,6 14,14 6,14")]
+  features = [
+    feature("1", "0,0 30,0 30,30 0,30 / 5,5 15,5 15,15 5,15"),
+    feature("2", "6,6 14,6 14,14 6,14"),
+  ]
   lots = HouseLots { largest: LotArea { amount: 0.01 }, unit: :meters }
   (island, boundary, protected) = each(("2,protected,\n", 152, 32), ("2,applicant,Oak\n", 120, 0))
-  frontage = review_with_roads(parcels, "1,applicant,Oak\n{island}", lots).sheets[0].frontage
+  frontage =
+    review_of(features, "1,applicant,Oak\n{island}", road_width: 5, lots: lots).sheets[0].frontage
   expect frontage.boundary == boundary * meter and frontage.protected == protected * meter
   expect frontage.lot_rims == 8 * meter
 }
