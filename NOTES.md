@@ -42,10 +42,9 @@ These are the rules that neither SPEC.md nor README.md gives.
   Any other overlap on the roll is still scored, with a warning. It doesn't make two parcels neighbors,
   and counts twice in a block that has both.
 - **A gap** isn't counted as a border. Its length is all along which two pieces are at most 10 cm apart,
-  on the shorter side, less any that counts as a border. That includes the tip of a wedge, even if
-  another parcel fills it, but not a contact that a wide tolerance takes for a corner. The 10 cm are
-  measured along the axes, and a road at right angles. So on a slant, a gap of 10 to 14 cm may both get
-  the warning and count as a road.
+  on the shorter side, less any that counts as a border. A contact that a wide tolerance takes for a
+  corner isn't a gap, even if it's over a meter long. The 10 cm are measured along the axes, and a road
+  at right angles. So on a slant, a gap of 10 to 14 cm may both get the warning and count as a road.
 
 ### Holes
 - **Touching.** Outlines are checked after rounding. A ring may not touch itself or double back, and
