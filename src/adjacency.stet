@@ -40,8 +40,10 @@ pub fn Adjacency.reach(self) -> Int {
 pub proof fn Adjacency.neighbors_either_way(self, a: Tract, b: Tract) {
   claim @are_neighbors(a, b) == @are_neighbors(b, a)
 
-  // A border is the same from either side, and so is a road.
+  // A border is the same from either side.
   borders.border_from_either_side(a, b, @tolerance)
+
+  // So is a road.
   if @roads is some(found) { roads.across_from_either_side(found, a, b, @tolerance) }
 }
 

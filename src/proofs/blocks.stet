@@ -12,9 +12,7 @@ proof fn one_way_is_enough(joined: [Pair], plots: [Plot], adjacency: Adjacency, 
   all = neighbor_pairs(plots, adjacency)
 
   // Each list's pairs are chains of the other's.
-  prove every pair in joined { are_connected(all, pair.first, pair.second) } by {
-    groups.pairs_are_connected(all, pair)
-  }
+  prove every pair in joined { are_connected(all, pair.first, pair.second) }
 
   prove every pair in all { are_connected(joined, pair.first, pair.second) } by {
     adjacency.neighbors_either_way(plots[pair.first].tract, plots[pair.second].tract)

@@ -168,9 +168,7 @@ pub proof fn order_is_ignored(pairs: [Pair], others: [Pair], a: Int, b: Int) {
   }
 
   // And the same the other way.
-  prove every pair in others { are_connected(pairs, pair.first, pair.second) } by {
-    pairs_are_connected(pairs, pair)
-  }
+  prove every pair in others { are_connected(pairs, pair.first, pair.second) }
 
   if are_connected(pairs, a, b) { chains_carry_over(pairs, others, a, b, node => node) }
 

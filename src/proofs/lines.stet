@@ -46,6 +46,8 @@ proof fn on_edge_if_between(edge: Edge, point: Point, heading: Heading) {
     == not (comes_before(point, edge.from, heading) or comes_before(edge.to, point, heading))
 
   whole = step(edge.from, edge.to)
+
+  // The step from the edge's start to the point is in line with the edge.
   follows_the_edge(step(edge.from, point), whole, heading.across, heading.up)
 
   // The step on to the far end is in line too.
