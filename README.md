@@ -135,8 +135,8 @@ in src/review.stet.
 **Finding which land is across a road is mostly only tested.** The rules about neighbors and blocks
 are proved for whatever land is found to be across one, rightly or not.
 
-- **Applications.** Each application is either scored or sent back with a reason, once. A scored farm's land is
-  just its parcels' polygons on the map, with none lost and none added.
+- **Applications.** Each application is either scored or sent back with a reason, once. A scored farm's
+  land is just its parcels' polygons on the map, with none lost and none added.
 - **Self-crossing outlines.** A ring is accepted exactly when it's closed, has at least three edges,
   and no two of them are found to meet, except where one ends and the next begins. No meeting is
   missed. An application with a refused ring gets no score, and one that's just a single accepted
